@@ -1,0 +1,18 @@
+# Notes
+
+## Open questions
+- SPEC.md doesn't say where a positional argument goes after a named one. Here it takes the first
+  parameter that no earlier argument filled, so `f(a: 1, 2)` fits `f(a, b)`, and `f(1, a: 2)` gives
+  `a` twice. A language that forbids that order has to refuse it in its own parser.
+- SPEC.md doesn't say who the "tied rivals" are when some candidates are plainly worse. Here they're
+  the candidates that no other one beats.
+
+## Rules that must always hold
+1. The overload that I get is at least as good as every other one that fits, on every argument.
+2. Reordering my declarations never changes the winner, or which rivals are tied.
+3. Each of my arguments is used exactly once, and each ordinary parameter gets one argument or its
+   own default.
+4. No argument goes through a conversion that I forbade, or to a parameter that it didn't mean.
+5. If one overload is the best, I get it. I'm only told that a call is ambiguous if two or more are
+   unbeaten, and then I'm told all of those.
+6. If nothing fits, I get a true reason for each signature.
