@@ -1,0 +1,66 @@
+// Fits the arguments of a call to one signature.
+
+part of overloads
+
+// Where a parameter's value comes from.
+pub type Source = argument(Size) | default
+
+pub data Binding {
+  sources: List<Source>,  // For each parameter, where its value comes from.
+  targets: List<Size>,    // For each argument, the parameter that it goes to.
+  ranks: List<Int>,       // For each argument, the rank of its conversion.
+}
+
+// Why a call doesn't fit a signature.
+pub type Misfit =
+  | too_many(argument: Size)
+  | missing(parameter: Size)
+  | no_conversion(argument: Size, parameter: Size)
+
+pub type Fit = fits(Binding) | misfit(Misfit)
+
+// Fits a call to one signature. `rank` says how good a conversion is, where lower is better, or
+// returns none to forbid it. It's only called once every argument and parameter has its place, and
+// then at most once for each argument.
+pub fn bind<Given: Owned, Wanted: Owned, E>(
+  signature: Signature<Wanted>,
+  arguments: [Argument<Given>],
+  rank: fn(Given, Wanted) -> Int? fails E,
+) -> Fit fails E {
+  Placement { sources, targets } = place(signature, arguments) catch misfit {
+    return :misfit(misfit)
+  }
+
+  var ranks = List<Int>()
+  for at, argument in arguments {
+    target = targets[at]
+    conversion = rank(argument.given, signature.parameters[target].wants)
+      else return :misfit(:no_conversion(at, target))
+    ranks.push(conversion)
+  }
+
+  :fits(Binding { sources, targets, ranks })
+}
+
+// The part of a Binding that doesn't depend on types.
+data Placement { sources: List<Source>, targets: List<Size> }
+
+fn place<Given: Owned, Wanted: Owned>(
+  signature: Signature<Wanted>,
+  arguments: [Argument<Given>],
+) -> Placement fails Misfit {
+  parameters = signature.parameters
+  var sources = List.filled(parameters.size, Source.default), targets = List<Size>()
+
+  for at in 0..arguments.size {
+    if at >= parameters.size { fail :too_many(at) }
+    sources[at] = :argument(at)
+    targets.push(at)
+  }
+
+  for at, parameter in parameters {
+    if parameter.kind is :required and sources[at] is :default { fail :missing(at) }
+  }
+
+  Placement { sources, targets }
+}

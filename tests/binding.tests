@@ -1,0 +1,49 @@
+import overloads { Argument, Binding, Fit, Parameter, bind, defaulted, required }
+import ./numbers { Type, by_position, f, rank }
+
+fn fit(parameters: [Parameter<Type>], arguments: [Argument<Type>]) -> Fit {
+  bind(f(parameters), arguments, rank)
+}
+
+test "positional arguments fill the parameters in order, and defaults fill the rest" {
+  parameters = [required("a", Type.long), defaulted("b", Type.text), defaulted("c", Type.int)]
+  expect fit(parameters, by_position([:int, :text])) == :fits(Binding {
+    sources: [:argument(0), :argument(1), :default],
+    targets: [0, 1],
+    ranks: [1, 0],
+  })
+}
+
+test "an empty call fits an empty signature" {
+  expect fit([], []) == :fits(Binding { sources: [], targets: [], ranks: [] })
+}
+
+test "a call that doesn't fit is told why" {
+  parameters = [required("a", Type.int), required("b", Type.int)]
+  expect fit(parameters, by_position([:int])) == :misfit(:missing(1))
+  expect fit(parameters, by_position([:int, :int, :int])) == :misfit(:too_many(2))
+  expect fit(parameters, by_position([:int, :long])) == :misfit(:no_conversion(1, 1))
+}
+
+test "a default isn't skipped to make an argument fit" {
+  parameters = [defaulted("a", Type.int), defaulted("b", Type.text)]
+  expect fit(parameters, by_position([:text])) == :misfit(:no_conversion(0, 0))
+}
+
+test "nothing is ranked for a call of the wrong shape" {
+  var calls = 0
+  result = bind(f([required("a", Type.int)]), by_position([:text, :int]), (given, wanted) => {
+    calls += 1
+    rank(given, wanted)
+  })
+
+  expect result == :misfit(:too_many(1))
+  expect calls == 0
+}
+
+data UnknownType {}
+
+test "a failure of the ranking function reaches the caller" {
+  signature = f([required("a", Type.int)])
+  expect bind(signature, by_position([:int]), (_, _) => fail UnknownType {}) fails UnknownType {}
+}
