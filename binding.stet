@@ -13,9 +13,11 @@ pub data Binding {
 
 // Why a call doesn't fit a signature.
 pub type Misfit =
-  | too_many(argument: Size)
-  | missing(parameter: Size)
-  | no_conversion(argument: Size, parameter: Size)
+  | too_many(argument: Size)  // No parameter is left for this positional argument.
+  | unknown_name(argument: Size)  // No parameter can be passed by this argument's name.
+  | given_twice(first: Size, second: Size)  // These two arguments are for the same thing.
+  | missing(parameter: Size)  // This parameter has no argument and no default.
+  | no_conversion(argument: Size, parameter: Size)  // The ranking function forbids this pair.
 
 pub type Fit = fits(Binding) | misfit(Misfit)
 
@@ -51,16 +53,36 @@ fn place<Given: Owned, Wanted: Owned>(
 ) -> Placement fails Misfit {
   parameters = signature.parameters
   var sources = List.filled(parameters.size, Source.default), targets = List<Size>()
+  var next: Size = 0  // No parameter before this one can take another positional argument.
 
-  for at in 0..arguments.size {
-    if at >= parameters.size { fail :too_many(at) }
-    sources[at] = :argument(at)
-    targets.push(at)
+  for at, argument in arguments {
+    target = if argument.name is some(name) {
+      signature.by_name.get(name) else fail :unknown_name(at)
+    } else {
+      while next < parameters.size and not is_open(parameters[next].kind, sources[next]) {
+        next += 1
+      }
+
+      if next == parameters.size { fail :too_many(at) }
+      next
+    }
+
+    match sources[target] {
+      :default => sources[target] = :argument(at)
+      :argument(first) => fail :given_twice(first, at)
+    }
+
+    targets.push(target)
   }
 
   for at, parameter in parameters {
-    if parameter.kind is :required and sources[at] is :default { fail :missing(at) }
+    if parameter.kind is :required(_) and sources[at] is :default { fail :missing(at) }
   }
 
   Placement { sources, targets }
+}
+
+// Says whether a parameter can take the next positional argument.
+fn is_open(kind: Kind, source: Source) -> Bool {
+  kind.takes_position() and source is not :argument(_)
 }

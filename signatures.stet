@@ -2,35 +2,83 @@
 
 part of overloads
 
+// How an argument may reach a parameter.
+pub type Passing = either | by_position | by_name
+
 // The value of a default stays with the caller, who is only told when to use it.
-pub type Kind = required | defaulted
+pub type Kind = required(Passing) | defaulted(Passing)
 
 pub data Parameter<Wanted: Owned> { name: Text, wants: Wanted, kind: Kind }
 
 // A parameter that has to get one argument.
-pub fn required<Wanted: Owned>(take name: Text, take wants: Wanted) -> Parameter<Wanted> {
-  Parameter { name, wants, kind: :required }
+pub fn required<Wanted: Owned>(
+  take name: Text,
+  take wants: Wanted,
+  passing: Passing = :either,
+) -> Parameter<Wanted> {
+  Parameter { name, wants, kind: :required(passing) }
 }
 
 // A parameter that gets one argument, or else its default.
-pub fn defaulted<Wanted: Owned>(take name: Text, take wants: Wanted) -> Parameter<Wanted> {
-  Parameter { name, wants, kind: :defaulted }
+pub fn defaulted<Wanted: Owned>(
+  take name: Text,
+  take wants: Wanted,
+  passing: Passing = :either,
+) -> Parameter<Wanted> {
+  Parameter { name, wants, kind: :defaulted(passing) }
+}
+
+fn Kind.takes_position(self) -> Bool {
+  match self {
+    :required(passing) | :defaulted(passing) => passing != :by_name
+  }
+}
+
+fn Kind.answers_to_name(self) -> Bool {
+  match self {
+    :required(passing) | :defaulted(passing) => passing != :by_position
+  }
 }
 
 // One overload. Its name is only for people to read, and plays no part in the choice.
 pub type Signature<Wanted: Owned> {
   pub readonly name: Text,
   pub readonly parameters: List<Parameter<Wanted>>,
+  by_name: Map<Text, Size>,
 }
 
-pub fn Signature.new(
-  take name: Text,
-  take parameters: List<Parameter<Wanted>>,
-) -> Signature<Wanted> {
-  Signature { name, parameters }
+// Why a list of parameters isn't a signature. Each case holds the name of the parameter at fault.
+pub type BadSignature = duplicate_name(Text)
+
+BadSignature is Shown {
+  fn text(self) -> Text {
+    match self {
+      :duplicate_name(name) => "two parameters are named `{name}`"
+    }
+  }
+}
+
+// Parameters that can't be passed by name may share a name, such as "_".
+pub fn Signature.new(take name: Text, take parameters: List<Parameter<Wanted>>) -> Signature<Wanted>
+    fails BadSignature {
+  var by_name = Map<Text, Size>()
+  for at, parameter in parameters {
+    if parameter.kind.answers_to_name() {
+      if by_name.has(parameter.name) { fail :duplicate_name(parameter.name) }
+      by_name[parameter.name] = at
+    }
+  }
+
+  Signature { name, parameters, by_name }
 }
 
 // `given` is the argument's type, or whatever else the ranking function needs to know about it.
-pub data Argument<Given: Owned> { given: Given }
+pub data Argument<Given: Owned> { name: Text?, given: Given }
 
-pub fn positional<Given: Owned>(take given: Given) -> Argument<Given> { Argument { given } }
+pub fn positional<Given: Owned>(take given: Given) -> Argument<Given> {
+  Argument { name: none, given }
+}
+
+pub fn named<Given: Owned>(take name: Text, take given: Given) -> Argument<Given> {
+  Argument { name, given }
+}

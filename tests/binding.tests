@@ -1,4 +1,4 @@
-import overloads { Argument, Binding, Fit, Parameter, bind, defaulted, required }
+import overloads { Argument, Binding, Fit, Parameter, bind, defaulted, named, positional, required }
 import ./numbers { Type, by_position, f, rank }
 
 fn fit(parameters: [Parameter<Type>], arguments: [Argument<Type>]) -> Fit {
@@ -46,4 +46,37 @@ data UnknownType {}
 test "a failure of the ranking function reaches the caller" {
   signature = f([required("a", Type.int)])
   expect bind(signature, by_position([:int]), (_, _) => fail UnknownType {}) fails UnknownType {}
+}
+
+test "named arguments come in any order, and may skip a default" {
+  parameters = [required("a", Type.long), defaulted("b", Type.text), required("c", Type.int)]
+  expect fit(parameters, [named("c", Type.int), named("a", Type.short)]) == :fits(Binding {
+    sources: [:argument(1), :default, :argument(0)],
+    targets: [2, 0],
+    ranks: [0, 2],
+  })
+}
+
+test "a positional argument takes the first parameter that no earlier argument filled" {
+  parameters = [required("a", Type.int), required("b", Type.int), required("c", Type.int)]
+  arguments = [named("b", Type.int), positional(Type.int), positional(Type.int)]
+  expect fit(parameters, arguments) is :fits(binding) and binding.targets == [1, 0, 2]
+}
+
+test "a parameter can't be given twice" {
+  parameters = [required("a", Type.int), defaulted("b", Type.int)]
+  first = each(positional(Type.int), named("a", Type.int))
+  expect fit(parameters, [first, named("a", Type.int)]) == :misfit(:given_twice(0, 1))
+}
+
+test "a name has to match exactly" {
+  arguments = [named(each("A", "a ", ""), Type.int)]
+  expect fit([defaulted("a", Type.int)], arguments) == :misfit(:unknown_name(0))
+}
+
+test "a parameter may be only positional, or only named" {
+  parameters = [defaulted("a", Type.int, :by_name), defaulted("b", Type.int, :by_position)]
+  expect fit(parameters, by_position([:int])) is :fits(binding) and binding.targets == [1]
+  expect fit(parameters, by_position([:int, :int])) == :misfit(:too_many(1))
+  expect fit(parameters, [named("b", Type.int)]) == :misfit(:unknown_name(0))
 }
