@@ -3,7 +3,11 @@
 part of overloads
 
 // Where a parameter's value comes from.
-pub type Source = argument(Size) | default
+pub type Source =
+  | argument(Size)
+  | default
+  // A variadic parameter's arguments, in the call's order. It may have none.
+  | collected(List<Size>)
 
 pub data Binding {
   sources: List<Source>,  // For each parameter, where its value comes from.
@@ -52,12 +56,14 @@ fn place<Given: Owned, Wanted: Owned>(
   arguments: [Argument<Given>],
 ) -> Placement fails Misfit {
   parameters = signature.parameters
-  var sources = List.filled(parameters.size, Source.default), targets = List<Size>()
+  var sources = parameters.map(parameter => empty_source(parameter.kind))
+  var targets = List<Size>(), names_seen = Map<Text, Size>()
   var next: Size = 0  // No parameter before this one can take another positional argument.
 
   for at, argument in arguments {
     target = if argument.name is some(name) {
-      signature.by_name.get(name) else fail :unknown_name(at)
+      if names_seen.put(name, at) is some(first) { fail :given_twice(first, at) }
+      signature.by_name.get(name) else signature.other_names else fail :unknown_name(at)
     } else {
       while next < parameters.size and not is_open(parameters[next].kind, sources[next]) {
         next += 1
@@ -67,9 +73,10 @@ fn place<Given: Owned, Wanted: Owned>(
       next
     }
 
-    match sources[target] {
+    match edit sources[target] {
       :default => sources[target] = :argument(at)
       :argument(first) => fail :given_twice(first, at)
+      :collected(collected) => collected.push(at)
     }
 
     targets.push(target)
@@ -80,6 +87,10 @@ fn place<Given: Owned, Wanted: Owned>(
   }
 
   Placement { sources, targets }
+}
+
+fn empty_source(kind: Kind) -> Source {
+  if kind.is_variadic() { :collected([]) } else { :default }
 }
 
 // Says whether a parameter can take the next positional argument.

@@ -6,7 +6,7 @@ part of overloads
 pub type Passing = either | by_position | by_name
 
 // The value of a default stays with the caller, who is only told when to use it.
-pub type Kind = required(Passing) | defaulted(Passing)
+pub type Kind = required(Passing) | defaulted(Passing) | variadic | named_variadic
 
 pub data Parameter<Wanted: Owned> { name: Text, wants: Wanted, kind: Kind }
 
@@ -28,15 +28,32 @@ pub fn defaulted<Wanted: Owned>(
   Parameter { name, wants, kind: :defaulted(passing) }
 }
 
+// A parameter that collects the remaining positional arguments, like Python's `*args`. Each one is
+// ranked against `wants`. Parameters that follow it can only be passed by name.
+pub fn variadic<Wanted: Owned>(take name: Text, take wants: Wanted) -> Parameter<Wanted> {
+  Parameter { name, wants, kind: :variadic }
+}
+
+// A parameter that collects the named arguments that no other answers to, like Python's `**kwargs`.
+// Each one is ranked against `wants`.
+pub fn named_variadic<Wanted: Owned>(take name: Text, take wants: Wanted) -> Parameter<Wanted> {
+  Parameter { name, wants, kind: :named_variadic }
+}
+
+fn Kind.is_variadic(self) -> Bool { self is :variadic | :named_variadic }
+
 fn Kind.takes_position(self) -> Bool {
   match self {
     :required(passing) | :defaulted(passing) => passing != :by_name
+    :variadic => true
+    :named_variadic => false
   }
 }
 
 fn Kind.answers_to_name(self) -> Bool {
   match self {
     :required(passing) | :defaulted(passing) => passing != :by_position
+    :variadic | :named_variadic => false
   }
 }
 
@@ -45,15 +62,20 @@ pub type Signature<Wanted: Owned> {
   pub readonly name: Text,
   pub readonly parameters: List<Parameter<Wanted>>,
   by_name: Map<Text, Size>,
+  other_names: Size?,  // The position of the named variadic parameter.
 }
 
 // Why a list of parameters isn't a signature. Each case holds the name of the parameter at fault.
-pub type BadSignature = duplicate_name(Text)
+pub type BadSignature =
+  | duplicate_name(Text)  // An earlier parameter answers to the same name.
+  // An earlier variadic parameter takes every argument that this one could get.
+  | unreachable(Text)
 
 BadSignature is Shown {
   fn text(self) -> Text {
     match self {
       :duplicate_name(name) => "two parameters are named `{name}`"
+      :unreachable(name) => "no argument can reach `{name}`, as it follows a variadic parameter"
     }
   }
 }
@@ -61,15 +83,21 @@ BadSignature is Shown {
 // Parameters that can't be passed by name may share a name, such as "_".
 pub fn Signature.new(take name: Text, take parameters: List<Parameter<Wanted>>) -> Signature<Wanted>
     fails BadSignature {
-  var by_name = Map<Text, Size>()
+  var by_name = Map<Text, Size>(), other_names: Size? = none, is_past_variadic = false
   for at, parameter in parameters {
     if parameter.kind.answers_to_name() {
       if by_name.has(parameter.name) { fail :duplicate_name(parameter.name) }
       by_name[parameter.name] = at
+    } else if parameter.kind is :named_variadic {
+      if other_names is not none { fail :unreachable(parameter.name) }
+      other_names = at
+    } else {
+      if is_past_variadic { fail :unreachable(parameter.name) }
+      is_past_variadic = parameter.kind is :variadic
     }
   }
 
-  Signature { name, parameters, by_name }
+  Signature { name, parameters, by_name, other_names }
 }
 
 // `given` is the argument's type, or whatever else the ranking function needs to know about it.

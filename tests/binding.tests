@@ -1,4 +1,7 @@
-import overloads { Argument, Binding, Fit, Parameter, bind, defaulted, named, positional, required }
+import overloads {
+  Argument, Binding, Fit, Parameter, bind, defaulted, named, named_variadic, positional, required,
+  variadic,
+}
 import ./numbers { Type, by_position, f, rank }
 
 fn fit(parameters: [Parameter<Type>], arguments: [Argument<Type>]) -> Fit {
@@ -79,4 +82,44 @@ test "a parameter may be only positional, or only named" {
   expect fit(parameters, by_position([:int])) is :fits(binding) and binding.targets == [1]
   expect fit(parameters, by_position([:int, :int])) == :misfit(:too_many(1))
   expect fit(parameters, [named("b", Type.int)]) == :misfit(:unknown_name(0))
+}
+
+test "a variadic parameter collects what's left, and each item is ranked" {
+  parameters = [required("a", Type.text), variadic("rest", Type.long)]
+  expect fit(parameters, by_position([:text, :short, :long])) == :fits(Binding {
+    sources: [:argument(0), :collected([1, 2])],
+    targets: [0, 1, 1],
+    ranks: [0, 2, 0],
+  })
+
+  expect fit(parameters, by_position([:text, :int, :text])) == :misfit(:no_conversion(2, 1))
+}
+
+test "a variadic parameter may get nothing, and can't be named" {
+  parameters = [variadic("rest", Type.int)]
+  expect fit(parameters, []) is :fits(binding) and binding.sources == [:collected([])]
+  expect fit(parameters, [named("rest", Type.int)]) == :misfit(:unknown_name(0))
+}
+
+test "a parameter after a variadic one is passed by name" {
+  parameters = [variadic("rest", Type.int), required("last", Type.int)]
+  expect fit(parameters, by_position([:int, :int])) == :misfit(:missing(1))
+  arguments = [positional(Type.int), named("last", Type.int), positional(Type.int)]
+  expect fit(parameters, arguments) is :fits(binding) and binding.targets == [0, 1, 0]
+}
+
+test "a named variadic parameter collects the other names, each once" {
+  parameters = [named_variadic("options", Type.int), required("a", Type.int)]
+  arguments = [named("x", Type.int), named("a", Type.int), named("options", Type.int)]
+  expect fit(parameters, arguments) is :fits(binding)
+    and binding.sources == [:collected([0, 2]), :argument(1)]
+  expect fit(parameters, [named("x", Type.int), named("x", Type.int)])
+    == :misfit(:given_twice(0, 1))
+  expect fit(parameters, by_position([:int, :int])) == :misfit(:too_many(1))
+}
+
+test "the name of a parameter that's only positional is free for a named variadic one" {
+  parameters = [required("a", Type.int, :by_position), named_variadic("options", Type.int)]
+  arguments = [named("a", Type.int), positional(Type.int)]
+  expect fit(parameters, arguments) is :fits(binding) and binding.targets == [1, 0]
 }

@@ -1,4 +1,4 @@
-import overloads { defaulted, required }
+import overloads { defaulted, named_variadic, required, variadic }
 import ./numbers { Type, f }
 
 test "two parameters can't answer to one name" {
@@ -10,4 +10,11 @@ test "two parameters can't answer to one name" {
 test "parameters that are only positional may share a name" {
   unnamed = required("_", Type.int, :by_position)
   expect f([unnamed, unnamed]).parameters.size == 2
+}
+
+test "a parameter that no argument could reach is refused" {
+  rest = variadic("rest", Type.int)
+  late = each(variadic("late", Type.text), defaulted("late", Type.int, :by_position))
+  expect f([rest, required("between", Type.int), late]) fails :unreachable("late")
+  expect f([named_variadic("a", Type.int), named_variadic("b", Type.int)]) fails :unreachable("b")
 }
