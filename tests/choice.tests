@@ -1,0 +1,57 @@
+import overloads { Argument, Parameter, named, required, resolve }
+import ./numbers { Type, by_position, f, rank }
+
+// The positions of the winner or the tied rivals.
+fn best(signatures: [List<Parameter<Type>>], arguments: [Argument<Type>]) -> List<Size> {
+  match resolve(signatures.map(parameters => f(parameters)), arguments, rank) {
+    :chosen(winner) => [winner.signature]
+    :ambiguous(rivals) => rivals.map(rival => rival.signature)
+    :no_match(_) => []
+  }
+}
+
+fn pair(a: Type, b: Type) -> List<Parameter<Type>> { [required("a", a), required("b", b)] }
+
+test "the closest overload wins, with its binding" {
+  signatures = [f(pair(:long, :long)), f(pair(:int, :long)), f(pair(:text, :int))]
+  expect resolve(signatures, by_position([:int, :int]), rank) is :chosen(winner)
+    and winner.signature == 1
+    and winner.binding.ranks == [0, 1]
+}
+
+test "a large gain on one argument doesn't pay for a small loss on another" {
+  expect best([pair(:int, :object), pair(:long, :int)], by_position([:int, :int])) == [0, 1]
+}
+
+test "a later overload can beat two that were tied" {
+  signatures = [pair(:int, :long), pair(:long, :int), pair(:int, :int)]
+  expect best(signatures, by_position([:int, :int])) == [2]
+}
+
+test "a candidate that any other beats isn't among the rivals" {
+  signatures = [pair(:int, :object), pair(:long, :int), pair(:long, :long), pair(:int, :long)]
+  expect best(signatures, by_position([:int, :int])) == [1, 3]
+}
+
+test "identical overloads are ambiguous" {
+  expect best([pair(:int, :int), pair(:int, :int)], by_position([:int, :int])) == [0, 1]
+}
+
+test "ranks are compared by argument, wherever each signature puts its parameter" {
+  swapped = [required("b", Type.long), required("a", Type.int)]
+  expect best([pair(:int, :object), swapped], [named("a", Type.int), named("b", Type.int)]) == [1]
+}
+
+test "any Int is a rank" {
+  ranks = [Int.max_value(), Int.min_value(), 0]
+  signatures = ranks.map(wants => overloads.Signature.new("f", [required("a", wants)]))
+  expect resolve(signatures, by_position([:int]), (_, wants) => wants) is :chosen(winner)
+    and winner.signature == 1
+}
+
+test "when nothing fits, each signature gives its reason" {
+  signatures = [f([]), f([required("a", Type.text)]), f(pair(:int, :int))]
+  expect resolve(signatures, by_position([:int]), rank)
+    == :no_match([:too_many(0), :no_conversion(0, 0), :missing(1)])
+  expect resolve(signatures[..0], by_position([:int]), rank) == :no_match([])
+}
