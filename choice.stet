@@ -9,7 +9,26 @@ fn beats(a: Binding, b: Binding) -> Bool {
     if rank > b.ranks[at] { return false }
   }
 
-  a.ranks != b.ranks
+  a.ranks != b.ranks or looseness(a) < looseness(b)
+}
+
+// Separates candidates whose ranks are equal on every argument, and lower is better. It counts the
+// arguments that were collected, then the variadic parameters, and then the defaults that were
+// used.
+fn looseness(binding: Binding) -> (Int, Int, Int) {
+  var collected = 0, variadics = 0, defaults = 0
+  for source in binding.sources {
+    match source {
+      :argument(_) => {}
+      :default => defaults += 1
+      :collected(arguments) => {
+        collected += arguments.size
+        variadics += 1
+      }
+    }
+  }
+
+  (collected, variadics, defaults)
 }
 
 // Returns the candidates that no other beats, in their order. Each is only compared with those that

@@ -1,4 +1,4 @@
-import overloads { Argument, Parameter, named, required, resolve }
+import overloads { Argument, Parameter, defaulted, named, required, resolve, variadic }
 import ./numbers { Type, by_position, f, rank }
 
 // The positions of the winner or the tied rivals.
@@ -54,4 +54,35 @@ test "when nothing fits, each signature gives its reason" {
   expect resolve(signatures, by_position([:int]), rank)
     == :no_match([:too_many(0), :no_conversion(0, 0), :missing(1)])
   expect resolve(signatures[..0], by_position([:int]), rank) == :no_match([])
+}
+
+test "on equal ranks, fewer collected arguments win, then fewer variadics, then fewer defaults" {
+  a = required("a", Type.int)
+  rest = variadic("rest", Type.int)
+  worst_first: List<List<Parameter<Type>>> = [
+    [rest],
+    [a, defaulted("b", Type.int), rest],
+    [a, rest],
+    [a, defaulted("b", Type.int), defaulted("c", Type.int)],
+    [a, defaulted("b", Type.int)],
+    [a],
+  ]
+
+  count = each(1..=worst_first.size)
+  expect best(worst_first[..count], by_position([:int])) == [count - 1]
+  expect best(worst_first[..count].reversed(), by_position([:int])) == [0]
+}
+
+test "a better rank wins, however loose its signature" {
+  expect best([[required("a", Type.long)], [variadic("rest", Type.int)]], by_position([:int]))
+    == [1]
+}
+
+test "fewer defaults don't settle ranks that disagree" {
+  with_default = pair(:long, :int) + [defaulted("c", Type.int)]
+  expect best([pair(:int, :long), with_default], by_position([:int, :int])) == [0, 1]
+}
+
+test "the types of parameters that get no argument don't count" {
+  expect best([[variadic("rest", Type.int)], [variadic("rest", Type.object)]], []) == [0, 1]
 }
