@@ -1,0 +1,240 @@
+// Compares the package with a slow, plain statement of its rules, which calls none of its logic.
+import overloads {
+  Argument, Binding, Candidate, Kind, Misfit, Parameter, Resolution, Signature, Source,
+}
+import random
+
+// Types are small numbers, and each case has a table of ranks of its own. So ranks needn't be
+// transitive, or even let a type convert to itself.
+const type_count = 3
+
+type Ranks = List<List<Int?>>
+
+const kinds: List<Kind> = [
+  :required(:either),
+  :required(:by_position),
+  :required(:by_name),
+  :defaulted(:either),
+  :defaulted(:by_position),
+  :defaulted(:by_name),
+  :variadic,
+  :named_variadic,
+]
+
+fn can_take_position(parameter: Parameter<Int>) -> Bool {
+  parameter.kind is not :required(:by_name) | :defaulted(:by_name) | :named_variadic
+}
+
+fn has_name(parameter: Parameter<Int>, name: Str) -> Bool {
+  parameter.name == name
+    and parameter.kind is :required(:either | :by_name) | :defaulted(:either | :by_name)
+}
+
+fn is_legal(parameters: [Parameter<Int>]) -> Bool {
+  for at, later in parameters {
+    for earlier in parameters[..at] {
+      if has_name(earlier, later.name) and has_name(later, later.name) { return false }
+      if earlier.kind is :named_variadic and later.kind is :named_variadic { return false }
+      if earlier.kind is :variadic
+          and can_take_position(later)
+          and not has_name(later, later.name) {
+        return false
+      }
+    }
+  }
+
+  true
+}
+
+fn plain_bind(parameters: [Parameter<Int>], arguments: [Argument<Int>], table: Ranks) -> Binding
+    fails Misfit {
+  var targets = List<Size>()
+  for at, argument in arguments {
+    is_full = List.filled_by(
+      parameters.size,
+      p => targets.has(p) and parameters[p].kind is :required(_) | :defaulted(_),
+    )
+    if argument.name is some(name) {
+      if arguments[..at].find_where(earlier => earlier.name == name) is some(first) {
+        fail :given_twice(first, at)
+      }
+
+      target = parameters.find_where(parameter => has_name(parameter, name))
+        else parameters.find_where(parameter => parameter.kind is :named_variadic)
+        else fail :unknown_name(at)
+      if is_full[target] and targets.find(target) is some(first) { fail :given_twice(first, at) }
+      targets.push(target)
+    } else {
+      is_free =
+        List.filled_by(parameters.size, p => can_take_position(parameters[p]) and not is_full[p])
+      targets.push(is_free.find(true) else fail :too_many(at))
+    }
+  }
+
+  var sources = List<Source>()
+  for at, parameter in parameters {
+    own = positions(arguments.size).filter(argument => targets[argument] == at)
+    sources.push(match parameter.kind {
+      :variadic | :named_variadic => :collected(own)
+      :defaulted(_) if own.is_empty() => :default
+      else => :argument(own.first() else fail :missing(at))
+    })
+  }
+
+  var ranks = List<Int>()
+  for at, target in targets {
+    ranks.push(
+      table[arguments[at].given][parameters[target].wants] else fail :no_conversion(at, target)
+    )
+  }
+
+  Binding { sources, targets, ranks }
+}
+
+fn positions(count: Size) -> List<Size> { List.filled_by(count, at => Size(at)) }
+
+fn tie_breakers(parameters: [Parameter<Int>], binding: Binding) -> List<Int> {
+  is_variadic = parameters.map(parameter => parameter.kind is :variadic | :named_variadic)
+  collected = binding.targets.count(target => is_variadic[target])
+  variadics = is_variadic.count(it_is => it_is)
+  [collected, variadics, (parameters.size - variadics) - (binding.targets.size - collected)]
+}
+
+fn is_better(a: Candidate, b: Candidate, signatures: [Signature<Int>]) -> Bool {
+  places = positions(a.binding.ranks.size)
+  if places.any(at => a.binding.ranks[at] > b.binding.ranks[at]) { return false }
+  if places.any(at => a.binding.ranks[at] < b.binding.ranks[at]) { return true }
+  tie_breakers(signatures[a.signature].parameters, a.binding)
+    < tie_breakers(signatures[b.signature].parameters, b.binding)
+}
+
+fn plain_resolve(
+  signatures: [Signature<Int>],
+  arguments: [Argument<Int>],
+  table: Ranks,
+) -> Resolution {
+  var all = List<Candidate>(), misfits = List<Misfit>()
+  for at, signature in signatures {
+    binding = plain_bind(signature.parameters, arguments, table) catch misfit {
+      misfits.push(misfit)
+      continue
+    }
+
+    all.push(Candidate { signature: at, binding })
+  }
+
+  if all.is_empty() { return :no_match(misfits) }
+  for candidate in all {
+    if all.all(other => other == candidate or is_better(candidate, other, signatures)) {
+      return :chosen(candidate)
+    }
+  }
+
+  :ambiguous(all.filter(candidate => not all.any(other => is_better(other, candidate, signatures))))
+}
+
+// Every list of up to `size` of these items.
+fn lists_of<T: Owned + Copy>(items: [T], size: Size) -> List<List<T>> {
+  var lists: List<List<T>> = [[]]
+  for _ in 0..size {
+    lists = [List<T>()] + lists.flat_map(list => items.map(item => list + [item]))
+  }
+
+  lists
+}
+
+test "every small signature is refused exactly when it's illegal" {
+  choices = kinds.flat_map(kind => ["a", "b"].map(name => Parameter { name, wants: 0, kind }))
+  for parameters in lists_of(choices, 3) {
+    is_accepted = {
+      _ = Signature.new("f", parameters)
+      true
+    } catch _ {
+      false
+    }
+
+    expect is_accepted == is_legal(parameters)
+  }
+}
+
+test "every small call binds to every small signature as the plain version does" {
+  set_time_limit(120s)
+  names = ["a", "b", "c"]
+  table: Ranks = [[0, 1, 2]]
+  calls = lists_of(
+    [overloads.positional(0)] + ["a", "b", "c", "x"].map(name => overloads.named(name, 0)),
+    3,
+  )
+  for shape in lists_of(kinds, 3) {
+    parameters =
+      List.filled_by(shape.size, at => Parameter { name: names[at], wants: at, kind: shape[at] })
+    if not is_legal(parameters) { continue }
+    signatures = [Signature.new("f", parameters)]
+    for arguments in calls {
+      expect overloads.resolve(signatures, arguments, (given, wanted) => table[given][wanted])
+        == plain_resolve(signatures, arguments, table)
+    }
+  }
+}
+
+// Each signature has a name of its own.
+data Case { signatures: List<Signature<Int>>, arguments: List<Argument<Int>>, table: Ranks }
+
+fn Case.new(edit rng: random.Rng) -> Case {
+  names = ["a", "b", "c", "d"]
+  var signatures = List<Signature<Int>>()
+  for number in 0..rng.below(16) {
+    parameters = List.filled_by(rng.below(5), _ => Parameter {
+      name: names[rng.below(names.size)],
+      wants: rng.below(type_count),
+      kind: kinds[rng.below(kinds.size)],
+    })
+
+    if is_legal(parameters) { signatures.push(Signature.new("f{number}", parameters)) }
+  }
+
+  arguments = List.filled_by(rng.below(5), _ => Argument {
+    name: if rng.below(4) == 0 { names[rng.below(names.size)] } else { none },
+    given: rng.below(type_count),
+  })
+
+  table: Ranks = List.filled_by(type_count, _ => List.filled_by(type_count, _ => {
+    if rng.below(8) == 0 { none } else { some(rng.below(3) - 1) }
+  }))
+
+  Case { signatures, arguments, table }
+}
+
+fn Case.resolve(self) -> Resolution {
+  overloads.resolve(@signatures, @arguments, (given, wanted) => @table[given][wanted])
+}
+
+// The winner or the tied rivals, by name and with their bindings.
+fn Case.best(self) -> List<(Text, Binding)> {
+  best = match @resolve() {
+    :chosen(winner) => [winner]
+    :ambiguous(rivals) => rivals
+    :no_match(_) => []
+  }
+
+  best.map(each => (@signatures[each.signature].name, each.binding)).sorted_by(pair => pair.0[..])
+}
+
+test "random calls resolve as the plain version does" (seed: u64) {
+  var rng = random.new(seed)
+  case = Case(edit rng)
+  expect case.resolve() == plain_resolve(case.signatures, case.arguments, case.table)
+}
+
+test "shuffling the signatures changes neither the winner nor the rivals" (seed: u64) {
+  var rng = random.new(seed), case = Case(edit rng)
+  before = case.best()
+  rng.shuffle(edit case.signatures)
+  expect case.best() == before
+}
+
+test "random cases reach each outcome often" {
+  var rng = random.new(1)
+  sizes = List.filled_by(1000, _ => min(Case(edit rng).best().size, 2))
+  expect [0, 1, 2].all(outcome => sizes.count(size => size == outcome) >= 80)
+}
