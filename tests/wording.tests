@@ -1,0 +1,65 @@
+import overloads {
+  Argument, Signature, defaulted, named, named_variadic, positional, required, resolve, variadic,
+}
+import ./numbers { Type, by_position, f, rank }
+
+fn explained(signatures: [Signature<Type>], arguments: [Argument<Type>]) -> Text {
+  resolve(signatures, arguments, rank).explain(signatures, arguments)
+}
+
+test "a signature shows each kind of parameter" {
+  signature = f([
+    required("a", Type.int, :by_position),
+    defaulted("b", Type.long),
+    variadic("rest", Type.object),
+    defaulted("c", Type.int, :by_name),
+    named_variadic("options", Type.text),
+  ])
+
+  expect signature.describe()
+    == "f(positional a: int, b?: long, *rest: object, named c?: int, **options: text)"
+}
+
+test "the winner or the rivals are named" {
+  signatures = [
+    f([variadic("rest", Type.object)]),
+    f([required("a", Type.int), required("b", Type.long)]),
+    f([required("a", Type.long), required("b", Type.int)]),
+  ]
+
+  expect explained(signatures, by_position([:long, :int]))
+    == "the call (long, int) means f(a: long, b: int)"
+  expect explained(signatures, by_position([:int, :int])) == """
+    the call (int, int) is ambiguous between:
+      f(a: int, b: long)
+      f(a: long, b: int)
+    """
+}
+
+test "each signature's reason is worded" {
+  a = required("a", Type.int)
+  b = required("b", Type.text)
+  signatures = [
+    f([]),
+    f([a]),
+    f([b]),
+    f([a, b, required("c", Type.int)]),
+    f([a, required("b", Type.long)]),
+  ]
+  expect explained(signatures, [positional(Type.int), named("b", Type.text)]) == """
+    no overload fits the call (int, b: text):
+      f(): no parameter is left for argument 1 (int)
+      f(a: int): no parameter can be passed by the name of argument 2 (b: text)
+      f(b: text): argument 2 (b: text) repeats argument 1 (int)
+      f(a: int, b: text, c: int): `c` needs an argument
+      f(a: int, b: long): argument 2 (b: text) can't be converted to long for `b`
+    """
+}
+
+expect explained([], []) == "there are no overloads for the call ()"
+
+test "a refused signature says which parameter is at fault" {
+  expect "{overloads.BadSignature.duplicate_name("a")}" == "two parameters are named `a`"
+  expect "{overloads.BadSignature.unreachable("a")}"
+    == "no argument can reach `a`, as it follows a variadic parameter"
+}
