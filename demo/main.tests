@@ -1,0 +1,15 @@
+expect reply("remind 5 make tea") == "In 5 minutes I'll tell you by chat: make tea"
+expect reply("remind 10 @ann call back") == "In 10 minutes I'll tell @ann: call back"
+expect reply("remind via=mail minutes=30 stretch") == "In 30 minutes I'll tell you by mail: stretch"
+expect reply("pay bakery 4") == "Paid $4 to bakery"
+expect reply("pay @ann cake") == "Sent cake to @ann"
+expect reply("dance") == "Sorry, there are no overloads for the call ()"
+expect reply(" ") == "Say something."
+
+test "an ambiguous message runs no handler" {
+  expect reply("pay @ann 4") == """
+    Sorry, the call (@ann, 4) is ambiguous between:
+      pay(shop: word, dollars: number)
+      pay(who: user, gift: word)
+    """
+}
