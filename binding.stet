@@ -33,6 +33,33 @@ pub fn bind<Given: Owned, Wanted: Owned, E>(
   arguments: [Argument<Given>],
   rank: fn(Given, Wanted) -> Int? fails E,
 ) -> Fit fails E {
+  claim if succeeds and result is :fits(binding) {
+    uses_each_once(binding.sources, binding.targets)
+      and fills_each(signature.parameters, binding.sources)
+  }
+
+  claim if succeeds and result is :fits(binding) {
+    is_placement(signature.parameters, arguments, binding.targets)
+  }
+
+  claim if succeeds and result is :fits(binding) {
+    binding.ranks.size == arguments.size and every at, target in binding.targets {
+      rank(arguments[at].given, signature.parameters[target].wants) == binding.ranks[at]
+    }
+  }
+
+  // A call is only refused if it has no placement, or that needs a forbidden conversion.
+  claim every targets: List<Size> {
+    if succeeds
+        and result is :misfit(misfit)
+        and is_placement(signature.parameters, arguments, targets) {
+      misfit is :no_conversion(at, target)
+        and at < arguments.size
+        and targets[at] == target
+        and rank(arguments[at].given, signature.parameters[target].wants) is none
+    }
+  }
+
   Placement { sources, targets } = place(signature, arguments) catch misfit {
     return :misfit(misfit)
   }
@@ -55,17 +82,53 @@ fn place<Given: Owned, Wanted: Owned>(
   signature: Signature<Wanted>,
   arguments: [Argument<Given>],
 ) -> Placement fails Misfit {
+  claim if succeeds {
+    is_placement(signature.parameters, arguments, result.targets)
+  }
+
+  claim if succeeds { uses_each_once(result.sources, result.targets) }
+  claim if succeeds { fills_each(signature.parameters, result.sources) }
+  claim every other: List<Size> {
+    if is_placement(signature.parameters, arguments, other) { succeeds and result.targets == other }
+  }
+
   parameters = signature.parameters
   var sources = parameters.map(parameter => empty_source(parameter.kind))
   var targets = List<Size>(), names_seen = Map<Text, Size>()
   var next: Size = 0  // No parameter before this one can take another positional argument.
 
   for at, argument in arguments {
+    invariant targets.size == at and sources.size == parameters.size and next <= parameters.size
+    invariant every p in 0..parameters.size {
+      is_ordinary(parameters[p].kind) == (sources[p] is not :collected(_))
+    }
+
+    invariant every p in 0..parameters.size {
+      if is_ordinary(parameters[p].kind) { (sources[p] is :argument(_)) == targets.has(p) }
+    }
+
+    invariant every p in 0..next { not is_open(parameters[p].kind, sources[p]) }
+    invariant uses_each_once(sources, targets)
+    invariant every done in 0..at {
+      belongs_to(parameters, targets[..done], arguments[done].name, targets[done])
+    }
+
+    invariant every name, first in names_seen { first < at and arguments[first].name == name }
+    invariant every done in 0..at {
+      if arguments[done].name is some(name) { names_seen.get(name) == done }
+    }
+
+    invariant every other: List<Size> {
+      if is_placement(parameters, arguments, other) { other[..at] == targets }
+    }
+
     target = if argument.name is some(name) {
       if names_seen.put(name, at) is some(first) { fail :given_twice(first, at) }
       signature.by_name.get(name) else signature.other_names else fail :unknown_name(at)
     } else {
       while next < parameters.size and not is_open(parameters[next].kind, sources[next]) {
+        invariant every p in 0..next { not is_open(parameters[p].kind, sources[p]) }
+
         next += 1
       }
 

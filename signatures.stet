@@ -64,6 +64,15 @@ pub type Signature<Wanted: Owned> {
   by_name: Map<Text, Size>,
   other_names: Size?,  // The position of the named variadic parameter.
 }
+  // The two indexes agree with the parameters.
+  claim every name, at in @by_name { at < @parameters.size and answers_to(@parameters[at], name) }
+  claim every at, parameter in @parameters {
+    answers_to(parameter, parameter.name) == (@by_name.get(parameter.name) == at)
+  }
+  claim if @other_names is some(at) { at < @parameters.size }
+  claim every at, parameter in @parameters {
+    (parameter.kind is :named_variadic) == (@other_names == at)
+  }
 
 // Why a list of parameters isn't a signature. Each case holds the name of the parameter at fault.
 pub type BadSignature =
@@ -83,8 +92,21 @@ BadSignature is Shown {
 // Parameters that can't be passed by name may share a name, such as "_".
 pub fn Signature.new(take name: Text, take parameters: List<Parameter<Wanted>>) -> Signature<Wanted>
     fails BadSignature {
+  claim if succeeds { identical(result.parameters, old parameters) }
+
   var by_name = Map<Text, Size>(), other_names: Size? = none, is_past_variadic = false
   for at, parameter in parameters {
+    invariant every key, place in by_name { place < at and answers_to(parameters[place], key) }
+    invariant every done in 0..at {
+      answers_to(parameters[done], parameters[done].name)
+        == (by_name.get(parameters[done].name) == done)
+    }
+
+    invariant if other_names is some(place) { place < at }
+    invariant every done in 0..at {
+      (parameters[done].kind is :named_variadic) == (other_names == done)
+    }
+
     if parameter.kind.answers_to_name() {
       if by_name.has(parameter.name) { fail :duplicate_name(parameter.name) }
       by_name[parameter.name] = at

@@ -1,0 +1,91 @@
+// The terms that the claims are written in. None of this is built, and none of it calls the code
+// that it judges.
+
+part of overloads
+
+pub spec fn is_ordinary(kind: Kind) -> Bool { kind is :required(_) | :defaulted(_) }
+
+pub spec fn allows_position(kind: Kind) -> Bool {
+  kind is :required(:either | :by_position) | :defaulted(:either | :by_position) | :variadic
+}
+
+pub spec fn answers_to<Wanted: Owned>(parameter: Parameter<Wanted>, name: Str) -> Bool {
+  parameter.name == name
+    and parameter.kind is :required(:either | :by_name) | :defaulted(:either | :by_name)
+}
+
+// Says whether an argument with this name, or with none, belongs to the parameter at `target`, when
+// the arguments before it went to those in `earlier`.
+pub spec fn belongs_to<Wanted: Owned>(
+  parameters: [Parameter<Wanted>],
+  earlier: [Size],
+  name: Text?,
+  target: Size,
+) -> Bool {
+  if target >= parameters.size { return false }
+  kind = parameters[target].kind
+  if is_ordinary(kind) and earlier.has(target) { return false }
+
+  if name is some(word) {
+    answers_to(parameters[target], word)
+      or (kind is :named_variadic and every other in parameters { not answers_to(other, word) })
+  } else {
+    allows_position(kind) and every skipped in 0..target {
+      if allows_position(parameters[skipped].kind) {
+        is_ordinary(parameters[skipped].kind) and earlier.has(skipped)
+      }
+    }
+  }
+}
+
+// Says whether `targets` sends each argument to the parameter that it belongs to, in a call that
+// repeats no name and leaves out no required parameter.
+pub spec fn is_placement<Given: Owned, Wanted: Owned>(
+  parameters: [Parameter<Wanted>],
+  arguments: [Argument<Given>],
+  targets: [Size],
+) -> Bool {
+  targets.size == arguments.size
+    and every at in 0..arguments.size {
+      belongs_to(parameters, targets[..at], arguments[at].name, targets[at])
+    }
+    and every at in 0..arguments.size {
+      every before in 0..at {
+        arguments[at].name is none or arguments[before].name != arguments[at].name
+      }
+    }
+    and every at in 0..parameters.size {
+      if parameters[at].kind is :required(_) { targets.has(at) }
+    }
+}
+
+pub spec fn times_used(source: Source, argument: Int) -> Int {
+  match source {
+    :argument(only) => if only == argument { 1 } else { 0 }
+    :default => 0
+    :collected(all) => all.count(each => each == argument)
+  }
+}
+
+// Says whether each argument appears once in its target's source, and nothing else is in any
+// source.
+pub spec fn uses_each_once(sources: [Source], targets: [Size]) -> Bool {
+  every target in targets { target < sources.size } and every parameter in 0..sources.size {
+    every argument: Size {
+      times_used(sources[parameter], argument)
+        == if argument < targets.size and targets[argument] == parameter { 1 } else { 0 }
+    }
+  }
+}
+
+// Says whether each ordinary parameter has one argument or a default that it declared, and each
+// variadic one has a list.
+pub spec fn fills_each<Wanted: Owned>(parameters: [Parameter<Wanted>], sources: [Source]) -> Bool {
+  sources.size == parameters.size and every at in 0..parameters.size {
+    match parameters[at].kind {
+      :required(_) => sources[at] is :argument(_)
+      :defaulted(_) => sources[at] is :argument(_) | :default
+      :variadic | :named_variadic => sources[at] is :collected(_)
+    }
+  }
+}
