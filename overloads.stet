@@ -24,8 +24,67 @@ pub fn resolve<Given: Owned, Wanted: Owned, E>(
   arguments: [Argument<Given>],
   rank: fn(Given, Wanted) -> Int? fails E,
 ) -> Resolution fails E {
+  // The winner fits, and beats every other signature that does.
+  claim if succeeds and result is :chosen(winner) {
+    winner.signature < signatures.size
+      and bind(signatures[winner.signature], arguments, rank) == :fits(winner.binding)
+      and every at, other in signatures {
+        if at != winner.signature and bind(other, arguments, rank) is :fits(binding) {
+          is_better(winner.binding, binding)
+        }
+      }
+  }
+
+  // There are two or more rivals. Each fits, and no signature beats it.
+  claim if succeeds and result is :ambiguous(rivals) {
+    rivals.size >= 2 and is_in_order(rivals) and every rival in rivals {
+      rival.signature < signatures.size
+        and bind(signatures[rival.signature], arguments, rank) == :fits(rival.binding)
+        and every other in signatures {
+          if bind(other, arguments, rank) is :fits(binding) {
+            not is_better(binding, rival.binding)
+          }
+        }
+    }
+  }
+
+  // A signature that fits is only left out of the rivals if one of them beats it.
+  claim if succeeds and result is :ambiguous(rivals) {
+    every at, other in signatures {
+      if bind(other, arguments, rank) is :fits(binding) {
+        any rival in rivals { rival.signature == at or is_better(rival.binding, binding) }
+      }
+    }
+  }
+
+  // There's only no match if no signature fits, and each gives its own reason.
+  claim if succeeds and result is :no_match(misfits) {
+    misfits.size == signatures.size and every at, signature in signatures {
+      bind(signature, arguments, rank) == :misfit(misfits[at])
+    }
+  }
+
   var candidates = List<Candidate>(), misfits = List<Misfit>()
   for at, signature in signatures {
+    invariant is_in_order(candidates)
+    invariant every candidate in candidates {
+      candidate.signature < at
+        and candidate.binding.ranks.size == arguments.size
+        and bind(signatures[candidate.signature], arguments, rank) == :fits(candidate.binding)
+    }
+
+    invariant every done in 0..at {
+      if bind(signatures[done], arguments, rank) is :fits(binding) {
+        any candidate in candidates { candidate.signature == done and candidate.binding == binding }
+      }
+    }
+
+    invariant if candidates.is_empty() {
+      misfits.size == at and every done in 0..at {
+        bind(signatures[done], arguments, rank) == :misfit(misfits[done])
+      }
+    }
+
     match bind(signature, arguments, rank) {
       :fits(binding) => candidates.push(Candidate { signature: at, binding })
       :misfit(misfit) => misfits.push(misfit)

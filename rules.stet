@@ -89,3 +89,27 @@ pub spec fn fills_each<Wanted: Owned>(parameters: [Parameter<Wanted>], sources: 
     }
   }
 }
+
+pub spec fn ranks_no_worse(a: Binding, b: Binding) -> Bool {
+  a.ranks.size == b.ranks.size and every at in 0..a.ranks.size { a.ranks[at] <= b.ranks[at] }
+}
+
+pub spec fn tie_breakers(sources: [Source]) -> (Int, Int, Int) {
+  (
+    sources.sum(source => if source is :collected(all) { all.size } else { 0 }),
+    sources.count(source => source is :collected(_)),
+    sources.count(source => source is :default),
+  )
+}
+
+pub spec fn is_better(a: Binding, b: Binding) -> Bool {
+  ranks_no_worse(a, b)
+    and (not ranks_no_worse(b, a) or tie_breakers(a.sources) < tie_breakers(b.sources))
+}
+
+// Says whether the candidates are for different signatures, in the order that those were given.
+pub spec fn is_in_order(candidates: [Candidate]) -> Bool {
+  every later in 0..candidates.size {
+    every earlier in 0..later { candidates[earlier].signature < candidates[later].signature }
+  }
+}
