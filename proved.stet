@@ -1,0 +1,45 @@
+// Laws about more than one call. This file is only here for its proofs, and users can't import it.
+import ./overloads { Argument, Candidate, Resolution, Signature, bind, is_better, resolve }
+
+// Says whether the signature at `at` is the winner.
+pub spec fn has_won(resolution: Resolution, at: Int) -> Bool {
+  resolution is :chosen(winner) and winner.signature == at
+}
+
+// Says whether the signature at `at` is one of the tied rivals.
+pub spec fn is_tied(resolution: Resolution, at: Int) -> Bool {
+  resolution is :ambiguous(rivals) and any rival in rivals { rival.signature == at }
+}
+
+// Says whether `shuffled` is `declared` in another order. Its item i is `declared[origins[i]]`, and
+// `places` is the inverse of `origins`.
+pub spec fn is_shuffle(
+  declared: [Signature<Int>],
+  shuffled: [Signature<Int>],
+  origins: [Size],
+  places: [Size],
+) -> Bool {
+  declared.size == shuffled.size == origins.size == places.size
+    and every at, origin in origins {
+      origin < declared.size and places[origin] == at and identical(shuffled[at], declared[origin])
+    }
+    and every at, place in places {
+      place < declared.size and origins[place] == at and identical(shuffled[place], declared[at])
+    }
+}
+
+// Shuffling the declarations changes neither the winner nor the set of tied rivals.
+pub fn resolve_in_both_orders(
+  declared: [Signature<Int>],
+  shuffled: [Signature<Int>],
+  origins: [Size],
+  places: [Size],
+  arguments: [Argument<Int>],
+  rank: fn(Int, Int) -> Int?,
+) -> (Resolution, Resolution) {
+  proved require is_shuffle(declared, shuffled, origins, places)
+  claim every at, origin in origins { has_won(result.0, origin) == has_won(result.1, at) }
+  claim every at, origin in origins { is_tied(result.0, origin) == is_tied(result.1, at) }
+
+  (resolve(declared, arguments, rank), resolve(shuffled, arguments, rank))
+}
