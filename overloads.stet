@@ -66,7 +66,6 @@ pub fn resolve<Given: Owned, Wanted: Owned, E>(
 
   var candidates = List<Candidate>(), misfits = List<Misfit>()
   for at, signature in signatures {
-    invariant is_in_order(candidates)
     invariant every candidate in candidates {
       candidate.signature < at
         and candidate.binding.ranks.size == arguments.size

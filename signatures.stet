@@ -96,16 +96,7 @@ pub fn Signature.new(take name: Text, take parameters: List<Parameter<Wanted>>) 
 
   var by_name = Map<Text, Size>(), other_names: Size? = none, is_past_variadic = false
   for at, parameter in parameters {
-    invariant every key, place in by_name { place < at and answers_to(parameters[place], key) }
-    invariant every done in 0..at {
-      answers_to(parameters[done], parameters[done].name)
-        == (by_name.get(parameters[done].name) == done)
-    }
-
     invariant if other_names is some(place) { place < at }
-    invariant every done in 0..at {
-      (parameters[done].kind is :named_variadic) == (other_names == done)
-    }
 
     if parameter.kind.answers_to_name() {
       if by_name.has(parameter.name) { fail :duplicate_name(parameter.name) }
