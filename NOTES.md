@@ -16,3 +16,14 @@
 5. If one overload is the best, I get it. I'm only told that a call is ambiguous if two or more are
    unbeaten, and then I'm told all of those.
 6. If nothing fits, I get a true reason for each signature.
+
+## Other rules
+- A signature that doesn't fit gives only its first reason: the leftmost argument with no place, or
+  else the first missing parameter, or else the leftmost forbidden conversion.
+- Names are compared byte for byte. Parameters that can't be passed by name may share one.
+- A variadic parameter can't be passed by name. Its name, like that of a parameter that's only
+  positional, is free for a named variadic parameter to collect.
+- A parameter that gets no argument isn't ranked, so its type plays no part in the choice.
+- A signature's name plays no part either, and two identical signatures are ambiguous.
+- Rivals are listed in the order of their signatures. With no signatures, the result is no match.
+- Explanations count arguments from 1, and don't escape names or types.
