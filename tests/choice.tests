@@ -86,3 +86,24 @@ test "fewer defaults don't settle ranks that disagree" {
 test "the types of parameters that get no argument don't count" {
   expect best([[variadic("rest", Type.int)], [variadic("rest", Type.object)]], []) == [0, 1]
 }
+
+data UnknownType {}
+
+test "a failure of the ranking function reaches the caller, even after a perfect fit" {
+  signatures = [f(pair(:int, :int)), f(pair(:int, :text))]
+  expect resolve(signatures, by_position([:int, :int]), (given, wanted) => {
+    if wanted == :text { fail UnknownType {} }
+    rank(given, wanted)
+  }) fails UnknownType {}
+}
+
+test "each argument is ranked once for each signature, and not again to compare them" {
+  signatures = [f(pair(:int, :long)), f(pair(:long, :int)), f([variadic("rest", Type.object)])]
+  var calls = 0
+  _ = resolve(signatures, by_position([:int, :int]), (given, wanted) => {
+    calls += 1
+    rank(given, wanted)
+  })
+
+  expect calls == 6
+}
