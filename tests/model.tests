@@ -178,9 +178,9 @@ test "every small call binds to every small signature as the plain version does"
 }
 
 // Each signature has a name of its own.
-data Case { signatures: List<Signature<Int>>, arguments: List<Argument<Int>>, table: Ranks }
+pub data Case { signatures: List<Signature<Int>>, arguments: List<Argument<Int>>, table: Ranks }
 
-fn Case.new(edit rng: random.Rng) -> Case {
+pub fn Case.new(edit rng: random.Rng) -> Case {
   names = ["a", "b", "c", "d"]
   var signatures = List<Signature<Int>>()
   for number in 0..rng.below(16) {
@@ -205,7 +205,7 @@ fn Case.new(edit rng: random.Rng) -> Case {
   Case { signatures, arguments, table }
 }
 
-fn Case.resolve(self) -> Resolution {
+pub fn Case.resolve(self) -> Resolution {
   overloads.resolve(@signatures, @arguments, (given, wanted) => @table[given][wanted])
 }
 

@@ -56,6 +56,34 @@ test "each signature's reason is worded" {
     """
 }
 
+test "every rival is named, however many there are" {
+  count = each(3, 4, 300)
+  signatures = List.filled_by(count, n => f([required("p{n}", Type.int)]))
+  expect explained(signatures, by_position([:int])).lines()[1..].map(line => "{line}")
+    == List.filled_by(count, n => "  f(p{n}: int)")
+}
+
+test "a missing parameter is named, wherever it stands" {
+  signature = f(["a", "b", "c"].map(name => required<Type>(name, :int)))
+  expect explained([signature], [named("c", Type.int), named("a", Type.int)]) == """
+    no overload fits the call (c: int, a: int):
+      f(a: int, b: int, c: int): `b` needs an argument
+    """
+}
+
+test "a forbidden conversion names the argument's own parameter, before or after its position" {
+  signatures = [
+    f([required("a", Type.int), required("b", Type.text)]),
+    f([required("a", Type.text), required("b", Type.int)]),
+  ]
+
+  expect explained(signatures, [named("b", Type.text), named("a", Type.text)]) == """
+    no overload fits the call (b: text, a: text):
+      f(a: int, b: text): argument 2 (a: text) can't be converted to int for `a`
+      f(a: text, b: int): argument 1 (b: text) can't be converted to int for `b`
+    """
+}
+
 expect explained([], []) == "there are no overloads for the call ()"
 
 test "a refused signature says which parameter is at fault" {
