@@ -20,6 +20,7 @@
 ## Other rules
 - A signature that doesn't fit gives only its first reason: the leftmost argument with no place, or
   else the first missing parameter, or else the leftmost forbidden conversion.
+- `Signature.new` blames only the leftmost parameter that's at fault.
 - Names are compared byte for byte. Parameters that can't be passed by name may share one.
 - A variadic parameter can't be passed by name. Its name, like that of a parameter that's only
   positional, is free for a named variadic parameter to collect.

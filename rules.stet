@@ -14,6 +14,31 @@ pub spec fn answers_to<Wanted: Owned>(parameter: Parameter<Wanted>, name: Str) -
     and parameter.kind is :required(:either | :by_name) | :defaulted(:either | :by_name)
 }
 
+// Says whether the parameter at `at` answers to the same name as an earlier one.
+pub spec fn repeats_a_name<Wanted: Owned>(parameters: [Parameter<Wanted>], at: Size) -> Bool {
+  at < parameters.size
+    and answers_to(parameters[at], parameters[at].name)
+    and any before in 0..at { answers_to(parameters[before], parameters[at].name) }
+}
+
+// Says whether an earlier variadic parameter takes every argument that the one at `at` could get.
+pub spec fn is_cut_off<Wanted: Owned>(parameters: [Parameter<Wanted>], at: Size) -> Bool {
+  at < parameters.size and match parameters[at].kind {
+    :required(:by_position) | :defaulted(:by_position) | :variadic => any before in 0..at {
+      parameters[before].kind is :variadic
+    }
+    :named_variadic => any before in 0..at { parameters[before].kind is :named_variadic }
+    else => false
+  }
+}
+
+// Says whether none of the first `count` parameters is at fault.
+pub spec fn is_legal_up_to<Wanted: Owned>(parameters: [Parameter<Wanted>], count: Size) -> Bool {
+  every at in 0..count {
+    not repeats_a_name(parameters, at) and not is_cut_off(parameters, at)
+  }
+}
+
 // Says whether an argument with this name, or with none, belongs to the parameter at `target`, when
 // the arguments before it went to those in `earlier`.
 pub spec fn belongs_to<Wanted: Owned>(

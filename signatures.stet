@@ -92,11 +92,44 @@ BadSignature is Shown {
 // Parameters that can't be passed by name may share a name, such as "_".
 pub fn Signature.new(take name: Text, take parameters: List<Parameter<Wanted>>) -> Signature<Wanted>
     fails BadSignature {
-  claim if succeeds { identical(result.parameters, old parameters) }
+  spec declared = old parameters
+  claim if succeeds {
+    result.name == old name and identical(result.parameters, declared)
+  }
+
+  claim succeeds == is_legal_up_to(declared, declared.size)
+
+  // A refusal names the first parameter that's at fault, and says what's wrong with it.
+  claim if fails problem {
+    any at in 0..declared.size {
+      is_legal_up_to(declared, at) and match problem {
+        :duplicate_name(blamed) => blamed == declared[at].name and repeats_a_name(declared, at)
+        :unreachable(blamed) => blamed == declared[at].name and is_cut_off(declared, at)
+      }
+    }
+  }
 
   var by_name = Map<Text, Size>(), other_names: Size? = none, is_past_variadic = false
   for at, parameter in parameters {
     invariant if other_names is some(place) { place < at }
+    invariant every word, place in by_name { place < at and answers_to(parameters[place], word) }
+    invariant every done in 0..at {
+      answers_to(parameters[done], parameters[done].name)
+        == (by_name.get(parameters[done].name) == done)
+    }
+
+    invariant every done in 0..at {
+      (parameters[done].kind is :named_variadic) == (other_names == done)
+    }
+
+    invariant is_legal_up_to(parameters, at)
+    invariant is_past_variadic == any before in 0..at { parameters[before].kind is :variadic }
+
+    prove repeats_a_name(parameters, at)
+      == (parameter.kind.answers_to_name() and by_name.has(parameter.name))
+    prove if parameter.kind is :named_variadic {
+      is_cut_off(parameters, at) == (other_names is not none)
+    }
 
     if parameter.kind.answers_to_name() {
       if by_name.has(parameter.name) { fail :duplicate_name(parameter.name) }

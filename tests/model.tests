@@ -1,6 +1,7 @@
 // Compares the package with a slow, plain statement of its rules, which calls none of its logic.
 import overloads {
-  Argument, Binding, Candidate, Kind, Misfit, Parameter, Resolution, Signature, Source,
+  Argument, BadSignature, Binding, Candidate, Kind, Misfit, Parameter, Resolution, Signature,
+  Source,
 }
 import random
 
@@ -30,21 +31,29 @@ fn has_name(parameter: Parameter<Int>, name: Str) -> Bool {
     and parameter.kind is :required(:either | :by_name) | :defaulted(:either | :by_name)
 }
 
-fn is_legal(parameters: [Parameter<Int>]) -> Bool {
+fn first_fault(parameters: [Parameter<Int>]) -> BadSignature? {
   for at, later in parameters {
     for earlier in parameters[..at] {
-      if has_name(earlier, later.name) and has_name(later, later.name) { return false }
-      if earlier.kind is :named_variadic and later.kind is :named_variadic { return false }
+      if has_name(earlier, later.name) and has_name(later, later.name) {
+        return :duplicate_name(later.name)
+      }
+
+      if earlier.kind is :named_variadic and later.kind is :named_variadic {
+        return :unreachable(later.name)
+      }
+
       if earlier.kind is :variadic
           and can_take_position(later)
           and not has_name(later, later.name) {
-        return false
+        return :unreachable(later.name)
       }
     }
   }
 
-  true
+  none
 }
+
+fn is_legal(parameters: [Parameter<Int>]) -> Bool { first_fault(parameters) is none }
 
 fn plain_bind(parameters: [Parameter<Int>], arguments: [Argument<Int>], table: Ranks) -> Binding
     fails Misfit {
@@ -143,17 +152,14 @@ fn lists_of<T: Owned + Copy>(items: [T], size: Size) -> List<List<T>> {
   lists
 }
 
-test "every small signature is refused exactly when it's illegal" {
-  choices = kinds.flat_map(kind => ["a", "b"].map(name => Parameter { name, wants: 0, kind }))
+test "every small signature is refused exactly when it's illegal, for its first fault" {
+  choices = kinds.flat_map(kind => ["a", "b", "c"].map(name => Parameter { name, wants: 0, kind }))
   for parameters in lists_of(choices, 3) {
-    is_accepted = {
-      _ = Signature.new("f", parameters)
-      true
-    } catch _ {
-      false
+    if first_fault(parameters) is some(fault) {
+      expect Signature.new("f", parameters) fails problem and problem == fault
+    } else {
+      expect Signature.new("f", parameters).parameters == parameters
     }
-
-    expect is_accepted == is_legal(parameters)
   }
 }
 

@@ -18,3 +18,14 @@ test "a parameter that no argument could reach is refused" {
   expect f([rest, required("between", Type.int), late]) fails :unreachable("late")
   expect f([named_variadic("a", Type.int), named_variadic("b", Type.int)]) fails :unreachable("b")
 }
+
+test "the first parameter at fault is blamed, whatever follows it" {
+  a = required("a", Type.int)
+  rest = variadic("rest", Type.int)
+  options = named_variadic("options", Type.int)
+  late = required("late", Type.int, :by_position)
+  last = each(required("last", Type.int), variadic("last", Type.int), a)
+  expect f([a, rest, late, last]) fails :unreachable("late")
+  expect f([a, options, named_variadic("more", Type.int), last]) fails :unreachable("more")
+  expect f([rest, a, a, late, last]) fails :duplicate_name("a")
+}
