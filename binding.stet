@@ -60,6 +60,32 @@ pub fn bind<Given: Owned, Wanted: Owned, E>(
     }
   }
 
+  // The reason that's given is true of the call, and no earlier argument is at fault.
+  claim if succeeds and result is :misfit(misfit) {
+    is_true_of(misfit, signature.parameters, arguments)
+  }
+
+  claim every targets: List<Size> {
+    if succeeds
+        and result is :misfit(:no_conversion(at, _))
+        and is_placement(signature.parameters, arguments, targets) {
+      at < arguments.size and every before in 0..at {
+        rank(arguments[before].given, signature.parameters[targets[before]].wants) is not none
+      }
+    }
+  }
+
+  // Nobody is asked for a parameter that they passed by name, or told that a variadic one is full.
+  claim if succeeds and result is :misfit(:missing(at)) {
+    at < signature.parameters.size and every argument in arguments {
+      if argument.name is some(name) { not answers_to(signature.parameters[at], name) }
+    }
+  }
+
+  claim if succeeds and result is :misfit(:too_many(_)) {
+    every parameter in signature.parameters { parameter.kind is not :variadic }
+  }
+
   Placement { sources, targets } = place(signature, arguments) catch misfit {
     return :misfit(misfit)
   }
@@ -67,6 +93,7 @@ pub fn bind<Given: Owned, Wanted: Owned, E>(
   var ranks = List<Int>()
   for at, argument in arguments {
     target = targets[at]
+    prove is_reason(signature.parameters, arguments, targets, :no_conversion(at, target))
     conversion = rank(argument.given, signature.parameters[target].wants)
       else return :misfit(:no_conversion(at, target))
     ranks.push(conversion)
@@ -90,6 +117,10 @@ fn place<Given: Owned, Wanted: Owned>(
   claim if succeeds { fills_each(signature.parameters, result.sources) }
   claim every other: List<Size> {
     if is_placement(signature.parameters, arguments, other) { succeeds and result.targets == other }
+  }
+
+  claim if fails misfit {
+    misfit is not :no_conversion(_, _) and is_true_of(misfit, signature.parameters, arguments)
   }
 
   parameters = signature.parameters
@@ -122,6 +153,7 @@ fn place<Given: Owned, Wanted: Owned>(
       if is_placement(parameters, arguments, other) { other[..at] == targets }
     }
 
+    prove starts_placement(parameters, arguments, targets)
     target = if argument.name is some(name) {
       if names_seen.put(name, at) is some(first) { fail :given_twice(first, at) }
       signature.by_name.get(name) else signature.other_names else fail :unknown_name(at)

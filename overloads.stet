@@ -64,6 +64,13 @@ pub fn resolve<Given: Owned, Wanted: Owned, E>(
     }
   }
 
+  // Each of those reasons is true of the call.
+  claim if succeeds and result is :no_match(misfits) {
+    misfits.size == signatures.size and every at, signature in signatures {
+      is_true_of(misfits[at], signature.parameters, arguments)
+    }
+  }
+
   var candidates = List<Candidate>(), misfits = List<Misfit>()
   for at, signature in signatures {
     invariant every candidate in candidates {
@@ -81,6 +88,12 @@ pub fn resolve<Given: Owned, Wanted: Owned, E>(
     invariant if candidates.is_empty() {
       misfits.size == at and every done in 0..at {
         bind(signatures[done], arguments, rank) == :misfit(misfits[done])
+      }
+    }
+
+    invariant if candidates.is_empty() {
+      every done in 0..at {
+        is_true_of(misfits[done], signatures[done].parameters, arguments)
       }
     }
 

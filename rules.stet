@@ -63,6 +63,24 @@ pub spec fn belongs_to<Wanted: Owned>(
   }
 }
 
+// Says whether `placed` sends the call's first few arguments to the parameters that they belong to,
+// and none of those repeats a name.
+pub spec fn starts_placement<Given: Owned, Wanted: Owned>(
+  parameters: [Parameter<Wanted>],
+  arguments: [Argument<Given>],
+  placed: [Size],
+) -> Bool {
+  placed.size <= arguments.size
+    and every at in 0..placed.size {
+      belongs_to(parameters, placed[..at], arguments[at].name, placed[at])
+    }
+    and every at in 0..placed.size {
+      every before in 0..at {
+        arguments[at].name is none or arguments[before].name != arguments[at].name
+      }
+    }
+}
+
 // Says whether `targets` sends each argument to the parameter that it belongs to, in a call that
 // repeats no name and leaves out no required parameter.
 pub spec fn is_placement<Given: Owned, Wanted: Owned>(
@@ -82,6 +100,52 @@ pub spec fn is_placement<Given: Owned, Wanted: Owned>(
     and every at in 0..parameters.size {
       if parameters[at].kind is :required(_) { targets.has(at) }
     }
+}
+
+// Says whether `misfit` is true of a call whose first arguments go to `placed`. An argument is only
+// at fault if all those before it have a place, and a parameter if all the arguments do. It leaves
+// out the ranks, which `bind` has a claim about.
+pub spec fn is_reason<Given: Owned, Wanted: Owned>(
+  parameters: [Parameter<Wanted>],
+  arguments: [Argument<Given>],
+  placed: [Size],
+  misfit: Misfit,
+) -> Bool {
+  starts_placement(parameters, arguments, placed) and match misfit {
+    :too_many(at) => at == placed.size < arguments.size
+      and arguments[at].name is none
+      and every p in 0..parameters.size {
+        if allows_position(parameters[p].kind) { is_ordinary(parameters[p].kind) and placed.has(p) }
+      }
+    :unknown_name(at) => at == placed.size < arguments.size
+      and arguments[at].name is some(word)
+      and every parameter in parameters {
+        not answers_to(parameter, word) and parameter.kind is not :named_variadic
+      }
+    :given_twice(first, second) => second == placed.size
+      and first < second < arguments.size
+      and placed[first] < parameters.size
+      and arguments[second].name is some(word)
+      and (arguments[first].name == word or answers_to(parameters[placed[first]], word))
+    :missing(at) => placed.size == arguments.size
+      and at < parameters.size
+      and parameters[at].kind is :required(_)
+      and not placed.has(at)
+      and every before in 0..at {
+        if parameters[before].kind is :required(_) { placed.has(before) }
+      }
+    :no_conversion(at, target) => is_placement(parameters, arguments, placed)
+      and at < placed.size
+      and placed[at] == target < parameters.size
+  }
+}
+
+pub spec fn is_true_of<Given: Owned, Wanted: Owned>(
+  misfit: Misfit,
+  parameters: [Parameter<Wanted>],
+  arguments: [Argument<Given>],
+) -> Bool {
+  any placed: List<Size> { is_reason(parameters, arguments, placed, misfit) }
 }
 
 pub spec fn times_used(source: Source, argument: Int) -> Int {
