@@ -36,6 +36,7 @@ pub fn bind<Given: Owned, Wanted: Owned, E>(
   claim if succeeds and result is :fits(binding) {
     uses_each_once(binding.sources, binding.targets)
       and fills_each(signature.parameters, binding.sources)
+      and keeps_call_order(binding.sources)
   }
 
   claim if succeeds and result is :fits(binding) {
@@ -115,6 +116,7 @@ fn place<Given: Owned, Wanted: Owned>(
 
   claim if succeeds { uses_each_once(result.sources, result.targets) }
   claim if succeeds { fills_each(signature.parameters, result.sources) }
+  claim if succeeds { keeps_call_order(result.sources) }
   claim every other: List<Size> {
     if is_placement(signature.parameters, arguments, other) { succeeds and result.targets == other }
   }
@@ -140,6 +142,13 @@ fn place<Given: Owned, Wanted: Owned>(
 
     invariant every p in 0..next { not is_open(parameters[p].kind, sources[p]) }
     invariant uses_each_once(sources, targets)
+    invariant keeps_call_order(sources)
+    invariant every source in sources {
+      if source is :collected(all) {
+        every done in all { done < at }
+      }
+    }
+
     invariant every done in 0..at {
       belongs_to(parameters, targets[..done], arguments[done].name, targets[done])
     }

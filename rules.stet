@@ -167,6 +167,17 @@ pub spec fn uses_each_once(sources: [Source], targets: [Size]) -> Bool {
   }
 }
 
+// Says whether each variadic parameter has its arguments in the call's order.
+pub spec fn keeps_call_order(sources: [Source]) -> Bool {
+  every source in sources {
+    if source is :collected(all) {
+      every later in 0..all.size {
+        every earlier in 0..later { all[earlier] < all[later] }
+      }
+    }
+  }
+}
+
 // Says whether each ordinary parameter has one argument or a default that it declared, and each
 // variadic one has a list.
 pub spec fn fills_each<Wanted: Owned>(parameters: [Parameter<Wanted>], sources: [Source]) -> Bool {
