@@ -33,6 +33,8 @@ pub fn bind<Given: Owned, Wanted: Owned, E>(
   arguments: [Argument<Given>],
   rank: fn(Given, Wanted) -> Int? fails E,
 ) -> Fit fails E {
+  claim never panics
+  claim terminates
   claim if succeeds and result is :fits(binding) {
     uses_each_once(binding.sources, binding.targets)
       and fills_each(signature.parameters, binding.sources)

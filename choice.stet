@@ -17,11 +17,11 @@ fn beats(a: Binding, b: Binding) -> Bool {
 
 // Separates candidates whose ranks are equal on every argument, and lower is better. It counts the
 // arguments that were collected, then the variadic parameters, and then the defaults that were
-// used.
-fn looseness(binding: Binding) -> (Int, Int, Int) {
+// used. The first is an i128, so that it can't overflow whatever the binding holds.
+fn looseness(binding: Binding) -> (i128, Int, Int) {
   claim result == tie_breakers(binding.sources)
 
-  var collected = 0, variadics = 0, defaults = 0
+  var collected: i128 = 0, variadics = 0, defaults = 0
   for source in binding.sources {
     match source {
       :argument(_) => {}

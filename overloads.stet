@@ -24,6 +24,9 @@ pub fn resolve<Given: Owned, Wanted: Owned, E>(
   arguments: [Argument<Given>],
   rank: fn(Given, Wanted) -> Int? fails E,
 ) -> Resolution fails E {
+  claim never panics
+  claim terminates
+
   // The winner fits, and beats every other signature that does.
   claim if succeeds and result is :chosen(winner) {
     winner.signature < signatures.size

@@ -93,6 +93,8 @@ BadSignature is Shown {
 pub fn Signature.new(take name: Text, take parameters: List<Parameter<Wanted>>) -> Signature<Wanted>
     fails BadSignature {
   spec declared = old parameters
+  claim never panics
+  claim terminates
   claim if succeeds {
     result.name == old name and identical(result.parameters, declared)
   }
