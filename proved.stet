@@ -43,3 +43,28 @@ pub fn resolve_in_both_orders(
 
   (resolve(declared, arguments, rank), resolve(shuffled, arguments, rank))
 }
+
+// Explaining a result doesn't panic, given the lists that were resolved.
+pub fn resolve_and_explain(
+  signatures: [Signature<Int>],
+  arguments: [Argument<Int>],
+  rank: fn(Int, Int) -> Int?,
+) -> Text {
+  claim never panics
+  claim terminates
+
+  resolve(signatures, arguments, rank).explain(signatures, arguments)
+}
+
+// Nor does explaining why a call doesn't fit one signature.
+pub fn bind_and_explain(
+  signature: Signature<Int>,
+  arguments: [Argument<Int>],
+  rank: fn(Int, Int) -> Int?,
+) -> Text? {
+  claim never panics
+  claim terminates
+
+  :misfit(misfit) = bind(signature, arguments, rank) else return none
+  misfit.explain(signature, arguments)
+}
