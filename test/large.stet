@@ -46,7 +46,24 @@ fn many_arguments() {
   }
 }
 
+fn many_reasons() {
+  count = 200_000
+  signatures = List.filled_by(count, n => pair(n, 0))
+  one = [positional(0)]
+  no_match = timed("200,000 signatures that don't fit", signatures, one)
+  start = Clock.monotonic()
+  text = no_match.explain(signatures, one)
+  Console.print("explaining those: {(Clock.monotonic() - start).ms()} ms")
+
+  lines = text.lines()
+  if lines.size != count + 1 { panic("each signature should have a line") }
+  for n, line in lines[1..] {
+    if line != "  f(a: {n}, b: 0): `b` needs an argument" { panic("each should have its reason") }
+  }
+}
+
 fn main() {
   many_signatures()
   many_arguments()
+  many_reasons()
 }

@@ -84,6 +84,12 @@ test "a forbidden conversion names the argument's own parameter, before or after
     """
 }
 
+test "names are shown as they are" {
+  name = each("", "größe", "a`b", "two\nlines")
+  expect explained([f([required<Type>(name, :int)])], [])
+    == "no overload fits the call ():\n  f({name}: int): `{name}` needs an argument"
+}
+
 expect explained([], []) == "there are no overloads for the call ()"
 
 test "a refused signature says which parameter is at fault" {
