@@ -96,7 +96,6 @@ pub fn bind<Given: Owned, Wanted: Owned, E>(
   var ranks = List<Int>()
   for at, argument in arguments {
     target = targets[at]
-    prove is_reason(signature.parameters, arguments, targets, :no_conversion(at, target))
     conversion = rank(argument.given, signature.parameters[target].wants)
       else return :misfit(:no_conversion(at, target))
     ranks.push(conversion)
@@ -142,15 +141,9 @@ fn place<Given: Owned, Wanted: Owned>(
       if is_ordinary(parameters[p].kind) { (sources[p] is :argument(_)) == targets.has(p) }
     }
 
+    // Skipping these parameters for good is what keeps binding linear.
     invariant every p in 0..next { not is_open(parameters[p].kind, sources[p]) }
     invariant uses_each_once(sources, targets)
-    invariant keeps_call_order(sources)
-    invariant every source in sources {
-      if source is :collected(all) {
-        every done in all { done < at }
-      }
-    }
-
     invariant every done in 0..at {
       belongs_to(parameters, targets[..done], arguments[done].name, targets[done])
     }

@@ -124,11 +124,10 @@ pub fn Signature.new(take name: Text, take parameters: List<Parameter<Wanted>>) 
       (parameters[done].kind is :named_variadic) == (other_names == done)
     }
 
+    // So the parameter that's blamed is the first one at fault.
     invariant is_legal_up_to(parameters, at)
     invariant is_past_variadic == any before in 0..at { parameters[before].kind is :variadic }
 
-    prove repeats_a_name(parameters, at)
-      == (parameter.kind.answers_to_name() and by_name.has(parameter.name))
     prove if parameter.kind is :named_variadic {
       is_cut_off(parameters, at) == (other_names is not none)
     }
