@@ -55,7 +55,7 @@ demo/main.stet is a chat bot that routes commands to their handlers. There an ar
 
 `rank` has to give the same answer whenever it's asked about the same pair. It may fail, and then `resolve` fails in the same way. `bind(signature, arguments, rank)` tries just one signature.
 
-If your types can be printed, `resolution.explain(signatures, arguments)` puts a result into words. Give it the lists that you resolved, since with others it may panic.
+If your types can be printed, `resolution.explain(signatures, arguments)` puts a result into words. Give it the lists that you resolved, since with others it may be wrong or panic.
 
 ## The rules
 **Binding** goes through the arguments from left to right, without looking at types.
@@ -74,16 +74,34 @@ The winner has to beat every other candidate.
 Binding takes time linear in the arguments and parameters. The number of comparisons is at worst quadratic in the candidates: 5,000 tied rivals take about 0.2 s.
 
 ## What's proved
-The proofs are checked with Int as the representation of types, for any ranking function that has no side effects. They cover the calls that return a result.
+The proofs are checked with Int as the representation of types, for any ranking function that has no side effects.
+
+**The choice**
 - The winner fits, and beats every other signature that does, so it ranks at least as well on every argument.
 - An ambiguous result lists exactly the candidates that nothing beats, and there are at least two. There's no match only if no signature fits.
 - Shuffling the signatures changes neither the winner nor the set of tied rivals (proved.stet).
-- A binding uses each argument exactly once, and gives each ordinary parameter one argument or a default that it declared.
+
+**Bindings**
+- A binding uses each argument exactly once, and gives each ordinary parameter one argument or a default that it declared. A variadic parameter has its arguments in the call's order.
 - A call fits a signature exactly when the binding rules place its arguments, no required parameter is left out and no conversion is forbidden. The binding then has those places, and the ranks that your function gave.
 
-rules.stet defines the terms that those claims use.
+**Refusals**
+- Each reason for not fitting is true of the call, with the right positions. It's about the leftmost argument with no place, or else the first missing parameter, or else the leftmost forbidden conversion.
+- So a parameter that was passed by name is never `:missing`, and a signature with a `variadic` parameter never gives `:too_many`.
+- `Signature.new` fails exactly when a parameter answers to an earlier one's name, or is cut off by a variadic one. It names the first such parameter, and says which of the two is wrong. Otherwise it keeps your name and parameters.
+
+**No panics**
+- `resolve`, `bind` and `Signature.new` always finish, and never panic.
+- The same goes for `explain`, of a resolution or of one reason, when it's given the lists that were resolved (proved.stet).
+
+**Where the proofs stop.** They say nothing of a call in which memory runs out, or your ranking function panics or never returns. If that function fails, there's no result for them to describe. They don't cover the code that prints your own types, or what an explanation says. rules.stet defines the terms that the claims use, so they're only as right as it is.
+
+## What's checked at run time
+`explain` checks each position against the lists that it's given, and panics if one is out of range. It can't tell other lists of a fitting size from the ones that were resolved.
 
 ## What's only tested
-- That each reason for not fitting is the right one, that collected arguments are in the call's order, and which signatures `Signature.new` refuses. tests/model.tests compares these with a plain version, on small signatures and calls in every combination of kinds, and on random larger ones.
-- The functions that make parameters and arguments, failures of `rank`, the wording of explanations, and the demo.
-- Large inputs: test/large.stet resolves 200,000 signatures, and calls with 200,000 arguments.
+- What explanations say: that they name every rival, and the right signatures, parameters and arguments. tests/explanations.tests compares them with a plain version on random calls, and tests/wording.tests has examples.
+- The functions that make parameters and arguments, how often `rank` is called, that its failures reach you, and the demo.
+- Large inputs: test/large.stet resolves and explains 200,000 signatures, and resolves calls with 200,000 arguments. It prints how long they took, but nothing checks that, or that binding is linear.
+
+As a check on rules.stet, tests/model.tests compares results and refusals with a second, plain statement of the rules. It tries small signatures and calls in every combination of kinds, and random larger ones.
