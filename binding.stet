@@ -39,6 +39,7 @@ pub fn bind<Given: Owned, Wanted: Owned, E>(
     uses_each_once(binding.sources, binding.targets)
       and fills_each(signature.parameters, binding.sources)
       and keeps_call_order(binding.sources)
+      and collects_no_extra(binding.sources, binding.targets)
   }
 
   claim if succeeds and result is :fits(binding) {
@@ -118,6 +119,7 @@ fn place<Given: Owned, Wanted: Owned>(
   claim if succeeds { uses_each_once(result.sources, result.targets) }
   claim if succeeds { fills_each(signature.parameters, result.sources) }
   claim if succeeds { keeps_call_order(result.sources) }
+  claim if succeeds { collects_no_extra(result.sources, result.targets) }
   claim every other: List<Size> {
     if is_placement(signature.parameters, arguments, other) { succeeds and result.targets == other }
   }
@@ -144,6 +146,7 @@ fn place<Given: Owned, Wanted: Owned>(
     // Skipping these parameters for good is what keeps binding linear.
     invariant every p in 0..next { not is_open(parameters[p].kind, sources[p]) }
     invariant uses_each_once(sources, targets)
+    invariant collects_no_extra(sources, targets)
     invariant every done in 0..at {
       belongs_to(parameters, targets[..done], arguments[done].name, targets[done])
     }

@@ -6,6 +6,7 @@ part of overloads
 // argument and never added up, so a gain on one argument can't pay for a loss on another.
 fn beats(a: Binding, b: Binding) -> Bool {
   proved require a.ranks.size == b.ranks.size
+  proved require collects_no_extra(a.sources, a.targets), collects_no_extra(b.sources, b.targets)
   claim result == is_better(a, b)
 
   for at, rank in a.ranks {
@@ -17,11 +18,13 @@ fn beats(a: Binding, b: Binding) -> Bool {
 
 // Separates candidates whose ranks are equal on every argument, and lower is better. It counts the
 // arguments that were collected, then the variadic parameters, and then the defaults that were
-// used. The first is an i128, so that it can't overflow whatever the binding holds.
-fn looseness(binding: Binding) -> (i128, Int, Int) {
+// used.
+fn looseness(binding: Binding) -> (Int, Int, Int) {
+  proved require collects_no_extra(binding.sources, binding.targets)
+  claim never panics
   claim result == tie_breakers(binding.sources)
 
-  var collected: i128 = 0, variadics = 0, defaults = 0
+  var collected = 0, variadics = 0, defaults = 0
   for source in binding.sources {
     match source {
       :argument(_) => {}
@@ -44,6 +47,7 @@ fn unbeaten(take candidates: List<Candidate>) -> List<Candidate> {
     every b in candidates { a.binding.ranks.size == b.binding.ranks.size }
   }
 
+  proved require every a in candidates { collects_no_extra(a.binding.sources, a.binding.targets) }
   proved require is_in_order(candidates)
   claim is_in_order(result)
   claim every kept in result { all.has(kept) }

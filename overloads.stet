@@ -79,6 +79,7 @@ pub fn resolve<Given: Owned, Wanted: Owned, E>(
     invariant every candidate in candidates {
       candidate.signature < at
         and candidate.binding.ranks.size == arguments.size
+        and collects_no_extra(candidate.binding.sources, candidate.binding.targets)
         and bind(signatures[candidate.signature], arguments, rank) == :fits(candidate.binding)
     }
 

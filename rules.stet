@@ -202,6 +202,12 @@ pub spec fn tie_breakers(sources: [Source]) -> (Int, Int, Int) {
   )
 }
 
+// Says whether no more arguments are collected than the call has, so that counting them can't
+// overflow.
+pub spec fn collects_no_extra(sources: [Source], targets: [Size]) -> Bool {
+  tie_breakers(sources).0 <= targets.size
+}
+
 pub spec fn is_better(a: Binding, b: Binding) -> Bool {
   ranks_no_worse(a, b)
     and (not ranks_no_worse(b, a) or tie_breakers(a.sources) < tie_breakers(b.sources))
