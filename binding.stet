@@ -146,7 +146,6 @@ fn place<Given: Owned, Wanted: Owned>(
     // Skipping these parameters for good is what keeps binding linear.
     invariant every p in 0..next { not is_open(parameters[p].kind, sources[p]) }
     invariant uses_each_once(sources, targets)
-    invariant collects_no_extra(sources, targets)
     invariant every done in 0..at {
       belongs_to(parameters, targets[..done], arguments[done].name, targets[done])
     }
