@@ -7,6 +7,11 @@ fn explained(signatures: [Signature<Type>], arguments: [Argument<Type>]) -> Text
   resolve(signatures, arguments, rank).explain(signatures, arguments)
 }
 
+fn reason(signature: Signature<Type>, arguments: [Argument<Type>]) -> Text? {
+  :misfit(misfit) = overloads.bind(signature, arguments, rank) else return none
+  misfit.explain(signature, arguments)
+}
+
 test "a signature shows each kind of parameter" {
   signature = f([
     required("a", Type.int, :by_position),
@@ -82,6 +87,22 @@ test "a forbidden conversion names the argument's own parameter, before or after
       f(a: int, b: text): argument 2 (a: text) can't be converted to int for `a`
       f(a: text, b: int): argument 1 (b: text) can't be converted to int for `b`
     """
+}
+
+test "a parameter that shares its name is told apart by its number" {
+  unnamed = required("_", Type.int, :by_position)
+  signature = f([unnamed, unnamed, unnamed])
+  expect reason(signature, by_position([:int])) == "parameter 2 (`_`) needs a positional argument"
+  expect reason(signature, by_position([:int, :int, :text]))
+    == "argument 3 (text) can't be converted to int for parameter 3 (`_`)"
+}
+
+test "a call that passed a missing parameter in the wrong way is told the right one" {
+  options = f([required("a", Type.int, :by_position), named_variadic("options", Type.int)])
+  expect reason(options, [named("a", Type.int)]) == "`a` needs a positional argument"
+
+  rest = f([variadic("rest", Type.int), required("last", Type.int)])
+  expect reason(rest, by_position([:int, :int])) == "`last` needs a named argument"
 }
 
 test "names are shown as they are" {
