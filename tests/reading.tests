@@ -1,0 +1,53 @@
+// Reads each reason as its user would, and checks that the words are enough to mend the call.
+import overloads { Argument, Misfit, Signature, bind, named, positional }
+import random
+import ./model { Case }
+
+// The positions of the parameters that these words could mean.
+fn meant_by(words: Str, signature: Signature<Int>) -> List<Size> {
+  var meant = List<Size>()
+  for at, parameter in signature.parameters {
+    has_other_number = words.contains("parameter ") and not words.contains("parameter {at + 1} ")
+    if words.contains("`{parameter.name}`") and not has_other_number { meant.push(at) }
+  }
+
+  meant
+}
+
+// Says whether a call has a place for every argument, and leaves out no parameter up to `at`.
+fn supplies(signature: Signature<Int>, arguments: [Argument<Int>], at: Size) -> Bool {
+  match bind(signature, arguments, (_, _) => 0) {
+    :fits(_) => true
+    :misfit(misfit) => misfit is :missing(later) and later > at
+  }
+}
+
+fn expect_useful_reason(misfit: Misfit, signature: Signature<Int>, arguments: List<Argument<Int>>) {
+  words = misfit.explain(signature, arguments)
+  if misfit is :missing(at) | :no_conversion(_, at) { expect meant_by(words, signature) == [at] }
+
+  // Each way of passing a missing argument works, unless the words ask for the other way.
+  :missing(at) = misfit else return
+  by_name = arguments + [named(signature.parameters[at].name, 0)]
+  expect supplies(signature, by_name, at) == not words.contains("positional")
+
+  by_position = List.filled_by(at + 1, n => arguments + List.filled(n + 1, positional(0)))
+  expect by_position.any(call => supplies(signature, call, at)) == not words.contains("named")
+}
+
+fn expect_useful_reasons(case: Case) {
+  for signature in case.signatures {
+    fit = bind(signature, case.arguments, (given, wanted) => case.table[given][wanted])
+    if fit is :misfit(misfit) { expect_useful_reason(misfit, signature, case.arguments) }
+  }
+}
+
+test "a reason points at one parameter, and at the ways to pass it that work" (seed: u64) {
+  var rng = random.new(seed)
+  expect_useful_reasons(Case(edit rng))
+}
+
+test "so does each reason in a fixed sample" {
+  var rng = random.new(1)
+  for _ in 0..2000 { expect_useful_reasons(Case(edit rng)) }
+}
