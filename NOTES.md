@@ -27,4 +27,6 @@
 - A parameter that gets no argument isn't ranked, so its type plays no part in the choice.
 - A signature's name plays no part either, and two identical signatures are ambiguous.
 - Rivals are listed in the order of their signatures. With no signatures, the result is no match.
-- Explanations count arguments from 1, and don't escape names or types.
+- Explanations count arguments and parameters from 1, and don't escape names or types.
+- A reason gives a parameter's number if another has the same name. If a missing parameter can only
+  be passed by position, or only by name, it says which.

@@ -1,4 +1,4 @@
-// Puts results into words for people. Here arguments are counted from 1.
+// Puts results into words for people. Here arguments and parameters are counted from 1.
 
 part of overloads
 
@@ -40,10 +40,10 @@ pub fn Misfit.explain<Given: Owned + Shown, Wanted: Owned + Shown>(
     :unknown_name(at) => "no parameter can be passed by the name of {mention(arguments, at)}"
     :given_twice(first, second) =>
       "{mention(arguments, second)} repeats {mention(arguments, first)}"
-    :missing(at) => "`{signature.parameters[at].name}` needs an argument"
+    :missing(at) => "{signature.mention(at)} needs {signature.argument_needed(at)}"
     :no_conversion(at, target) => {
-      parameter = signature.parameters[target]
-      "{mention(arguments, at)} can't be converted to {parameter.wants} for `{parameter.name}`"
+      wants = signature.parameters[target].wants
+      "{mention(arguments, at)} can't be converted to {wants} for {signature.mention(target)}"
     }
   }
 }
@@ -76,4 +76,20 @@ fn argument_text<Given: Owned + Shown>(argument: Argument<Given>) -> Text {
 
 fn mention<Given: Owned + Shown>(arguments: [Argument<Given>], at: Size) -> Text {
   "argument {at + 1} ({argument_text(arguments[at])})"
+}
+
+// Names a parameter, and gives its number too if another has the same name.
+fn Signature.mention(self, at: Size) -> Text {
+  name = @parameters[at].name
+  is_shared = @parameters.count(other => other.name == name) > 1
+  if is_shared { "parameter {at + 1} (`{name}`)" } else { "`{name}`" }
+}
+
+// If there's only one way to pass a missing parameter, this says which, since the call may have
+// tried the other and had its argument collected by a variadic parameter.
+fn Signature.argument_needed(self, at: Size) -> Str {
+  kind = @parameters[at].kind
+  if not kind.answers_to_name() { return "a positional argument" }
+  follows_variadic = @parameters[..at].any(earlier => earlier.kind is :variadic)
+  if kind.takes_position() and not follows_variadic { "an argument" } else { "a named argument" }
 }

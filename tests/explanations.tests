@@ -32,14 +32,24 @@ fn plain_reason(misfit: Misfit, signature: Signature<Int>, arguments: [Argument<
   for text in plain_arguments(arguments) { mentions.push("argument {mentions.size + 1} ({text})") }
 
   names = signature.parameters.map(parameter => parameter.name)
+  labels = List.filled_by(names.size, at => {
+    is_shared = names[..at].has(names[at]) or names[at + 1..].has(names[at])
+    if is_shared { "parameter {at + 1} (`{names[at]}`)" } else { "`{names[at]}`" }
+  })
+
+  kinds = signature.parameters.map(parameter => parameter.kind)
   types = signature.parameters.map(parameter => parameter.wants)
   match misfit {
     :too_many(argument) => "no parameter is left for {mentions[argument]}"
     :unknown_name(argument) => "no parameter can be passed by the name of {mentions[argument]}"
     :given_twice(first, second) => "{mentions[second]} repeats {mentions[first]}"
-    :missing(parameter) => "`{names[parameter]}` needs an argument"
+    :missing(parameter) => "{labels[parameter]} needs " + match kinds[parameter] {
+      :required(:by_position) => "a positional argument"
+      :required(:either) if not kinds[..parameter].has(:variadic) => "an argument"
+      else => "a named argument"
+    }
     :no_conversion(argument, parameter) =>
-      "{mentions[argument]} can't be converted to {types[parameter]} for `{names[parameter]}`"
+      "{mentions[argument]} can't be converted to {types[parameter]} for {labels[parameter]}"
   }
 }
 
