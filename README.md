@@ -102,6 +102,6 @@ The proofs are checked with Int as the representation of types, for any ranking 
 ## What's only tested
 - What explanations say: that they name every rival, and the right signatures, parameters and arguments. tests/explanations.tests compares them with a plain version on random calls, and tests/wording.tests has examples.
 - The functions that make parameters and arguments, how often `rank` is called, that its failures reach you, and the demo.
-- Large inputs: test/large.stet resolves and explains 200,000 signatures, and resolves calls with 200,000 arguments. It prints how long they took, but nothing checks that, or that binding is linear.
+- Large inputs: test/large.stet resolves and explains 200,000 signatures, and resolves calls with 200,000 arguments. It fails if one takes over 10 s, which quadratic binding would.
 
 As a check on rules.stet, tests/model.tests compares results and refusals with a second, plain statement of the rules. It tries small signatures and calls in every combination of kinds, and random larger ones.

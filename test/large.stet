@@ -1,11 +1,23 @@
-// Resolves calls far larger than real ones, checks each answer, and prints how long it took.
-import overloads { Argument, Resolution, Signature, named, positional, required, variadic }
+// Resolves calls far larger than real ones, and checks each answer and how long it took.
+import overloads {
+  Argument, Resolution, Signature, defaulted, named, named_variadic, positional, required, variadic,
+}
+
+// Each case takes a fraction of a second. Work that's quadratic in 200,000 takes far longer than
+// this, which still leaves room for a slow machine.
+const time_limit = 10s
+
+fn check_time(title: Str, start: MonotonicTime) {
+  taken = Clock.monotonic() - start
+  Console.print("{title}: {taken.ms()} ms")
+  if taken > time_limit { panic("that took too long") }
+}
 
 // A parameter's type is the rank of any conversion to it.
 fn timed(title: Str, signatures: [Signature<Int>], arguments: [Argument<Int>]) -> Resolution {
   start = Clock.monotonic()
   resolution = overloads.resolve(signatures, arguments, (_, wanted) => wanted)
-  Console.print("{title}: {(Clock.monotonic() - start).ms()} ms")
+  check_time(title, start)
   resolution
 }
 
@@ -44,6 +56,15 @@ fn many_arguments() {
   if not (by_position is :chosen(winner) and winner.signature == 1) {
     panic("the variadic should win")
   }
+
+  options = Signature.new("f", [named_variadic("options", 0)])
+  collected = timed("200,000 collected names", [options], backward)
+  if collected is not :chosen(_) { panic("the names should be collected") }
+
+  only_named = List.filled_by(count, n => defaulted("p{n}", 0, :by_name))
+  late_rest = Signature.new("f", only_named + [variadic("rest", 0)])
+  skipping = timed("200,000 parameters to skip", [late_rest], List.filled(count, positional(0)))
+  if skipping is not :chosen(_) { panic("the arguments should be collected") }
 }
 
 fn many_reasons() {
@@ -53,7 +74,7 @@ fn many_reasons() {
   no_match = timed("200,000 signatures that don't fit", signatures, one)
   start = Clock.monotonic()
   text = no_match.explain(signatures, one)
-  Console.print("explaining those: {(Clock.monotonic() - start).ms()} ms")
+  check_time("explaining those", start)
 
   lines = text.lines()
   if lines.size != count + 1 { panic("each signature should have a line") }
