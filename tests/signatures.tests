@@ -1,5 +1,20 @@
-import overloads { defaulted, named_variadic, required, variadic }
+import overloads {
+  Argument, Parameter, Passing, defaulted, named, named_variadic, positional, required, variadic,
+}
 import ./numbers { Type, f }
+
+test "parameters and arguments keep what they were made from" (
+  name: Text,
+  t: Int,
+  passing: Passing,
+) {
+  expect required(name, t, passing) == Parameter { name, wants: t, kind: :required(passing) }
+  expect defaulted(name, t, passing) == Parameter { name, wants: t, kind: :defaulted(passing) }
+  expect variadic(name, t) == Parameter { name, wants: t, kind: :variadic }
+  expect named_variadic(name, t) == Parameter { name, wants: t, kind: :named_variadic }
+  expect named(name, t) == Argument { name, given: t }
+  expect positional(t) == Argument { name: none, given: t }
+}
 
 test "two parameters can't answer to one name" {
   expect f([required("a", Type.int), defaulted("a", Type.text, :by_name)]) fails :duplicate_name(
