@@ -6,6 +6,14 @@
   `a` twice. A language that forbids that order has to refuse it in its own parser.
 - SPEC.md doesn't say who the "tied rivals" are when some candidates are plainly worse. Here they're
   the candidates that no other one beats.
+- Should a result carry its own signatures and arguments? Here it holds only positions, so a caller
+  who resolves a filtered list and explains with the whole one is told, without warning, that the
+  call means another signature. Carrying them would rule that out, but would copy the user's types
+  and change the interface.
+- Should explanations escape what they quote? Here they don't, so an argument's name with a line
+  break in it can forge a line of a chat bot's reply. Escaping would also change how types print.
+- Should `BadSignature` hold a position? Here it holds a name, so if several parameters are named
+  `_`, a compiler can't tell from it which to point at. Adding one would break callers' patterns.
 
 ## Rules that must always hold
 1. The overload that I get is at least as good as every other one that fits, on every argument.

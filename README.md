@@ -55,7 +55,7 @@ demo/main.stet is a chat bot that routes commands to their handlers. There an ar
 
 `rank` has to give the same answer whenever it's asked about the same pair. It may fail, and then `resolve` fails in the same way. `bind(signature, arguments, rank)` tries just one signature.
 
-If your types can be printed, `resolution.explain(signatures, arguments)` puts a result into words. Give it the lists that you resolved, since with others it may be wrong or panic.
+If your types can be printed, `resolution.explain(signatures, arguments)` puts a result into words. Give it the lists that you resolved, since with others it may be wrong or panic. Names and types aren't escaped, so check a stranger's for line breaks and control characters before you show the text.
 
 ## The rules
 **Binding** goes through the arguments from left to right, without looking at types.
@@ -71,7 +71,7 @@ Each argument is then ranked against its parameter. The signatures that fit are 
 
 The winner has to beat every other candidate.
 
-Binding takes time linear in the arguments and parameters. The number of comparisons is at worst quadratic in the candidates: 5,000 tied rivals take about 0.2 s.
+Binding takes time linear in the arguments and parameters. The number of comparisons is at worst quadratic in the candidates: 5,000 tied rivals take about 0.2 s. Each comparison is linear in the arguments and the two signatures' parameters.
 
 ## What's proved
 The proofs are checked with Int as the representation of types, for any ranking function that has no side effects.
@@ -87,20 +87,20 @@ The proofs are checked with Int as the representation of types, for any ranking 
 
 **Refusals**
 - Each reason for not fitting is true of the call, with the right positions. It's about the leftmost argument with no place, or else the first missing parameter, or else the leftmost forbidden conversion.
-- So a parameter that was passed by name is never `:missing`, and a signature with a `variadic` parameter never gives `:too_many`.
-- `Signature.new` fails exactly when a parameter answers to an earlier one's name, or is cut off by a variadic one. It names the first such parameter, and says which of the two is wrong. Otherwise it keeps your name and parameters.
+- So a parameter that answers to a name in the call is never `:missing`, and a signature with a `variadic` parameter never gives `:too_many`.
+- `Signature.new` fails exactly when a parameter answers to an earlier one's name, or is cut off by a variadic one. It gives the name of the first such parameter, which others may share, and says which of the two is wrong. Otherwise it keeps your name and parameters.
 
 **No panics**
 - `resolve`, `bind` and `Signature.new` always finish, and never panic.
-- The same goes for `explain`, of a resolution or of one reason, when it's given the lists that were resolved (proved.stet).
+- The same goes for `explain`, of a resolution or of one reason, when it's given the lists that were resolved (proved.stet). Your program doesn't inherit that proof, so under `must not panic` it can call `resolve` but not `explain`.
 
 **Where the proofs stop.** They say nothing of a call in which memory runs out, or your ranking function panics or never returns. If that function fails, there's no result for them to describe. They don't cover the code that prints your own types, or what an explanation says. rules.stet defines the terms that the claims use, so they're only as right as it is.
 
 ## What's checked at run time
-`explain` checks each position against the lists that it's given, and panics if one is out of range. It can't tell other lists of a fitting size from the ones that were resolved.
+`explain` checks each position against the lists that it's given, and panics if one is out of range. It checks nothing else, so with other lists that are long enough, it blames or names the wrong signatures without warning.
 
 ## What's only tested
-- What explanations say: that they name every rival, and the right signatures, parameters and arguments. tests/explanations.tests compares them with a plain version on random calls, and tests/wording.tests has examples.
+- What explanations say: that they name every rival, and the right signatures, parameters and arguments. tests/explanations.tests compares them with a plain version on random calls, and tests/wording.tests has examples. tests/reading.tests checks that a reason points at just one parameter, and that a missing one can be passed as it says.
 - The functions that make parameters and arguments, how often `rank` is called, that its failures reach you, and the demo.
 - Large inputs: test/large.stet resolves and explains 200,000 signatures, and resolves calls with 200,000 arguments. It fails if one takes over 10 s, which quadratic binding would.
 
