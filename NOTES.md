@@ -1,15 +1,6 @@
 # Notes
 
 ## Open questions
-- SPEC.md doesn't say where a positional argument goes after a named one. Here it takes the first
-  parameter that no earlier argument filled, so `f(a: 1, 2)` fits `f(a, b)`, and `f(1, a: 2)` gives
-  `a` twice. A language that forbids that order has to refuse it in its own parser.
-- SPEC.md doesn't say who the "tied rivals" are when some candidates are plainly worse. Here they're
-  the candidates that no other one beats.
-- Should a result carry its own signatures and arguments? Here it holds only positions, so a caller
-  who resolves a filtered list and explains with the whole one is told, without warning, that the
-  call means another signature. Carrying them would rule that out, but would copy the user's types
-  and change the interface.
 - Should explanations escape what they quote? Here they don't, so an argument's name with a line
   break in it can forge a line of a chat bot's reply. Escaping would also change how types print.
 - Should `BadSignature` hold a position? Here it holds a name, so if several parameters are named
@@ -26,6 +17,11 @@
 6. If nothing fits, I get a true reason for each signature.
 
 ## Other rules
+- A positional argument after a named one takes the first parameter that's still unfilled, so
+  `f(a: 1, 2)` fits `f(a, b)`, and `f(1, a: 2)` gives `a` twice. A language that forbids that order
+  has to refuse it in its own parser.
+- The tied rivals are the candidates that nothing beats.
+- A result holds positions, and doesn't carry its own signatures and arguments.
 - A signature that doesn't fit gives only its first reason: the leftmost argument with no place, or
   else the first missing parameter, or else the leftmost forbidden conversion.
 - `Signature.new` blames only the leftmost parameter that's at fault.
