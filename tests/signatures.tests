@@ -1,5 +1,6 @@
 import overloads {
-  Argument, Parameter, Passing, defaulted, named, named_variadic, positional, required, variadic,
+  Argument, BadSignature, Parameter, Passing, defaulted, named, named_variadic, positional,
+  required, variadic,
 }
 import ./numbers { Type, f }
 
@@ -43,4 +44,30 @@ test "the first parameter at fault is blamed, whatever follows it" {
   expect f([a, rest, late, last]) fails :unreachable("late")
   expect f([a, options, named_variadic("more", Type.int), last]) fails :unreachable("more")
   expect f([rest, a, a, late, last]) fails :duplicate_name("a")
+}
+
+fn refusal(parameters: List<Parameter<Type>>) -> BadSignature {
+  _ = f(parameters) catch problem { return problem }
+  panic("the signature should be refused")
+}
+
+test "a refusal says which of the parameters that share a name is cut off" {
+  unnamed = required("_", Type.int, :by_position)
+  rest = variadic("_", Type.int)
+  third = refusal([unnamed, rest, unnamed])
+  second = refusal([rest, unnamed, unnamed])
+  expect third != second
+  expect "{third}" == "no argument can reach parameter 3 (`_`), as it follows a variadic parameter"
+  expect "{second}" == "no argument can reach parameter 2 (`_`), as it follows a variadic parameter"
+}
+
+test "a refusal says which two parameters answer to one name" {
+  problem = refusal([
+    required("a", Type.int, :by_position),
+    required("a", Type.int),
+    required("b", Type.int),
+    defaulted("a", Type.int),
+  ])
+
+  expect "{problem}" == "parameters 2 and 4 are both named `a`"
 }
