@@ -11,7 +11,7 @@ const type_count = 3
 
 type Ranks = List<List<Int?>>
 
-const kinds: List<Kind> = [
+pub const kinds: List<Kind> = [
   :required(:either),
   :required(:by_position),
   :required(:by_name),
@@ -143,7 +143,7 @@ fn plain_resolve(
 }
 
 // Every list of up to `size` of these items.
-fn lists_of<T: Owned + Copy>(items: [T], size: Size) -> List<List<T>> {
+pub fn lists_of<T: Owned + Copy>(items: [T], size: Size) -> List<List<T>> {
   var lists: List<List<T>> = [[]]
   for _ in 0..size {
     lists = [List<T>()] + lists.flat_map(list => items.map(item => list + [item]))

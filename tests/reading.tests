@@ -1,7 +1,7 @@
-// Reads each reason as its user would, and checks that the words are enough to mend the call.
-import overloads { Argument, Misfit, Signature, bind, named, positional }
+// Reads each reason and refusal as its user would, and checks that it says what to mend.
+import overloads { Argument, Misfit, Parameter, Signature, bind, named, positional }
 import random
-import ./model { Case }
+import ./model { Case, kinds, lists_of }
 
 // The positions of the parameters that these words could mean.
 fn meant_by(words: Str, signature: Signature<Int>) -> List<Size> {
@@ -50,4 +50,33 @@ test "a reason points at one parameter, and at the ways to pass it that work" (s
 test "so does each reason in a fixed sample" {
   var rng = random.new(1)
   for _ in 0..2000 { expect_useful_reasons(Case(edit rng)) }
+}
+
+fn is_accepted(parameters: [Parameter<Int>]) -> Bool {
+  _ = Signature.new("f", copy parameters) catch _ { return false }
+  true
+}
+
+test "a refusal's numbers point at the first fault, even if every parameter has the same name" {
+  for shape in lists_of(kinds, 4) {
+    parameters = shape.map(kind => Parameter { name: "_", wants: 0, kind })
+    _ = Signature.new("f", parameters) catch problem {
+      words = "{problem}"
+      numbers = words.words().filter_map(word => word.to_int())
+      expect numbers.size == if words.contains("both") { 2 } else { 1 }
+
+      // The signature is fine until it gets to the blamed parameter.
+      blamed = numbers[numbers.size - 1] - 1
+      expect is_accepted(parameters[..blamed]) and not is_accepted(parameters[..blamed + 1])
+
+      // Renaming the earlier of two parameters ends their clash.
+      if numbers is [earlier, _] {
+        var renamed = copy parameters[..blamed + 1]
+        renamed[earlier - 1].name = "other"
+        expect earlier - 1 < blamed and is_accepted(renamed)
+      }
+
+      continue
+    }
+  }
 }
