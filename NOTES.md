@@ -3,8 +3,6 @@
 ## Open questions
 - Should explanations escape what they quote? Here they don't, so an argument's name with a line
   break in it can forge a line of a chat bot's reply. Escaping would also change how types print.
-- Should `BadSignature` hold a position? Here it holds a name, so if several parameters are named
-  `_`, a compiler can't tell from it which to point at. Adding one would break callers' patterns.
 
 ## Rules that must always hold
 1. The overload that I get is at least as good as every other one that fits, on every argument.
@@ -15,6 +13,7 @@
 5. If one overload is the best, I get it. I'm only told that a call is ambiguous if two or more are
    unbeaten, and then I'm told all of those.
 6. If nothing fits, I get a true reason for each signature.
+7. A refused signature tells me exactly which parameter is the first at fault.
 
 ## Other rules
 - A positional argument after a named one takes the first parameter that's still unfilled, so
@@ -24,13 +23,12 @@
 - A result holds positions, and doesn't carry its own signatures and arguments.
 - A signature that doesn't fit gives only its first reason: the leftmost argument with no place, or
   else the first missing parameter, or else the leftmost forbidden conversion.
-- `Signature.new` blames only the leftmost parameter that's at fault.
 - Names are compared byte for byte. Parameters that can't be passed by name may share one.
 - A variadic parameter can't be passed by name. Its name, like that of a parameter that's only
   positional, is free for a named variadic parameter to collect.
 - A parameter that gets no argument isn't ranked, so its type plays no part in the choice.
 - A signature's name plays no part either, and two identical signatures are ambiguous.
 - Rivals are listed in the order of their signatures. With no signatures, the result is no match.
-- Explanations count arguments and parameters from 1, and don't escape names or types.
+- Explanations and refusals count arguments and parameters from 1, and don't escape names or types.
 - A reason gives a parameter's number if another has the same name. If a missing parameter can only
   be passed by position, or only by name, it says which.

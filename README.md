@@ -43,7 +43,7 @@ demo/main.stet is a chat bot that routes commands to their handlers. There an ar
 | A signature | `Signature.new(name, parameters)` |
 | An argument | `positional(type)` or `named(name, type)` |
 
-`Signature.new` fails if two parameters answer to one name, or a variadic parameter leaves a later one with no way to get an argument.
+`Signature.new` fails if two parameters answer to one name, or a variadic parameter leaves a later one with no way to get an argument. Its `BadSignature` is `:duplicate_name(name, parameter, earlier)` or `:unreachable(name, parameter)`. There `parameter` is the position of the first one at fault, from 0, and `earlier` is that of the one that already answers to the name.
 
 `resolve(signatures, arguments, rank)` returns one of three results. They refer to signatures, parameters and arguments by their positions in your lists, from 0.
 
@@ -88,7 +88,7 @@ The proofs are checked with Int as the representation of types, for any ranking 
 **Refusals**
 - Each reason for not fitting is true of the call, with the right positions. It's about the leftmost argument with no place, or else the first missing parameter, or else the leftmost forbidden conversion.
 - So a parameter that answers to a name in the call is never `:missing`, and a signature with a `variadic` parameter never gives `:too_many`.
-- `Signature.new` fails exactly when a parameter answers to an earlier one's name, or is cut off by a variadic one. It gives the name of the first such parameter, which others may share, and says which of the two is wrong. Otherwise it keeps your name and parameters.
+- `Signature.new` fails exactly when a parameter answers to an earlier one's name, or is cut off by a variadic one. It gives the position and the name of the first such parameter, and says which of the two is wrong. For a repeated name, it also gives the position of the earlier parameter that answers to it. Otherwise it keeps your name and parameters.
 
 **No panics**
 - `resolve`, `bind` and `Signature.new` always finish, and never panic.
@@ -100,7 +100,7 @@ The proofs are checked with Int as the representation of types, for any ranking 
 `explain` checks each position against the lists that it's given, and panics if one is out of range. It checks nothing else, so with other lists that are long enough, it blames or names the wrong signatures without warning.
 
 ## What's only tested
-- What explanations say: that they name every rival, and the right signatures, parameters and arguments. tests/explanations.tests compares them with a plain version on random calls, and tests/wording.tests has examples. tests/reading.tests checks that a reason points at just one parameter, and that a missing one can be passed as it says.
+- What explanations say: that they name every rival, and the right signatures, parameters and arguments. tests/explanations.tests compares them with a plain version on random calls, and tests/wording.tests has examples. tests/reading.tests checks that a reason points at just one parameter, that a missing one can be passed as it says, and that a refusal's text has the right numbers.
 - The functions that make parameters and arguments, how often `rank` is called, that its failures reach you, and the demo.
 - Large inputs: test/large.stet resolves and explains 200,000 signatures, and resolves calls with 200,000 arguments. It fails if one takes over 10 s, which quadratic binding would.
 

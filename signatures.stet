@@ -74,17 +74,21 @@ pub type Signature<Wanted: Owned> {
     (parameter.kind is :named_variadic) == (@other_names == at)
   }
 
-// Why a list of parameters isn't a signature. Each case holds the name of the parameter at fault.
+// Why a list of parameters isn't a signature. Each case holds the name and the position of the
+// first parameter that's at fault.
 pub type BadSignature =
-  | duplicate_name(Text)  // An earlier parameter answers to the same name.
+  // The parameter at `earlier` answers to the same name.
+  | duplicate_name(name: Text, parameter: Size, earlier: Size)
   // An earlier variadic parameter takes every argument that this one could get.
-  | unreachable(Text)
+  | unreachable(name: Text, parameter: Size)
 
 BadSignature is Shown {
   fn text(self) -> Text {
     match self {
-      :duplicate_name(name) => "two parameters are named `{name}`"
-      :unreachable(name) => "no argument can reach `{name}`, as it follows a variadic parameter"
+      :duplicate_name(name, at, earlier) =>
+        "parameters {earlier + 1} and {at + 1} are both named `{name}`"
+      :unreachable(name, at) =>
+        "no argument can reach parameter {at + 1} (`{name}`), as it follows a variadic parameter"
     }
   }
 }
@@ -101,13 +105,16 @@ pub fn Signature.new(take name: Text, take parameters: List<Parameter<Wanted>>) 
 
   claim succeeds == is_legal_up_to(declared, declared.size)
 
-  // A refusal names the first parameter that's at fault, and says what's wrong with it.
+  // A refusal points at the first parameter that's at fault, and says what's wrong with it.
   claim if fails problem {
-    any at in 0..declared.size {
-      is_legal_up_to(declared, at) and match problem {
-        :duplicate_name(blamed) => blamed == declared[at].name and repeats_a_name(declared, at)
-        :unreachable(blamed) => blamed == declared[at].name and is_cut_off(declared, at)
-      }
+    match problem {
+      :duplicate_name(blamed, at, earlier) => is_legal_up_to(declared, at)
+        and repeats_a_name(declared, at)
+        and blamed == declared[at].name
+        and earlier < at
+        and answers_to(declared[earlier], blamed)
+      :unreachable(blamed, at) =>
+        is_legal_up_to(declared, at) and is_cut_off(declared, at) and blamed == declared[at].name
     }
   }
 
@@ -133,13 +140,16 @@ pub fn Signature.new(take name: Text, take parameters: List<Parameter<Wanted>>) 
     }
 
     if parameter.kind.answers_to_name() {
-      if by_name.has(parameter.name) { fail :duplicate_name(parameter.name) }
+      if by_name.get(parameter.name) is some(earlier) {
+        fail :duplicate_name(parameter.name, at, earlier)
+      }
+
       by_name[parameter.name] = at
     } else if parameter.kind is :named_variadic {
-      if other_names is not none { fail :unreachable(parameter.name) }
+      if other_names is not none { fail :unreachable(parameter.name, at) }
       other_names = at
     } else {
-      if is_past_variadic { fail :unreachable(parameter.name) }
+      if is_past_variadic { fail :unreachable(parameter.name, at) }
       is_past_variadic = parameter.kind is :variadic
     }
   }

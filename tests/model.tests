@@ -33,19 +33,19 @@ fn has_name(parameter: Parameter<Int>, name: Str) -> Bool {
 
 fn first_fault(parameters: [Parameter<Int>]) -> BadSignature? {
   for at, later in parameters {
-    for earlier in parameters[..at] {
+    for before, earlier in parameters[..at] {
       if has_name(earlier, later.name) and has_name(later, later.name) {
-        return :duplicate_name(later.name)
+        return :duplicate_name(later.name, at, before)
       }
 
       if earlier.kind is :named_variadic and later.kind is :named_variadic {
-        return :unreachable(later.name)
+        return :unreachable(later.name, at)
       }
 
       if earlier.kind is :variadic
           and can_take_position(later)
           and not has_name(later, later.name) {
-        return :unreachable(later.name)
+        return :unreachable(later.name, at)
       }
     }
   }

@@ -18,9 +18,8 @@ test "parameters and arguments keep what they were made from" (
 }
 
 test "two parameters can't answer to one name" {
-  expect f([required("a", Type.int), defaulted("a", Type.text, :by_name)]) fails :duplicate_name(
-    "a"
-  )
+  parameters = [required("a", Type.int), defaulted("a", Type.text, :by_name)]
+  expect f(parameters) fails :duplicate_name("a", 1, 0)
 }
 
 test "parameters that are only positional may share a name" {
@@ -31,8 +30,10 @@ test "parameters that are only positional may share a name" {
 test "a parameter that no argument could reach is refused" {
   rest = variadic("rest", Type.int)
   late = each(variadic("late", Type.text), defaulted("late", Type.int, :by_position))
-  expect f([rest, required("between", Type.int), late]) fails :unreachable("late")
-  expect f([named_variadic("a", Type.int), named_variadic("b", Type.int)]) fails :unreachable("b")
+  expect f([rest, required("between", Type.int), late]) fails :unreachable("late", 2)
+
+  options = named_variadic("a", Type.int)
+  expect f([options, named_variadic("b", Type.int)]) fails :unreachable("b", 1)
 }
 
 test "the first parameter at fault is blamed, whatever follows it" {
@@ -41,9 +42,9 @@ test "the first parameter at fault is blamed, whatever follows it" {
   options = named_variadic("options", Type.int)
   late = required("late", Type.int, :by_position)
   last = each(required("last", Type.int), variadic("last", Type.int), a)
-  expect f([a, rest, late, last]) fails :unreachable("late")
-  expect f([a, options, named_variadic("more", Type.int), last]) fails :unreachable("more")
-  expect f([rest, a, a, late, last]) fails :duplicate_name("a")
+  expect f([a, rest, late, last]) fails :unreachable("late", 2)
+  expect f([a, options, named_variadic("more", Type.int), last]) fails :unreachable("more", 2)
+  expect f([rest, a, a, late, last]) fails :duplicate_name("a", 2, 1)
 }
 
 fn refusal(parameters: List<Parameter<Type>>) -> BadSignature {
@@ -56,7 +57,8 @@ test "a refusal says which of the parameters that share a name is cut off" {
   rest = variadic("_", Type.int)
   third = refusal([unnamed, rest, unnamed])
   second = refusal([rest, unnamed, unnamed])
-  expect third != second
+  expect third == :unreachable("_", 2)
+  expect second == :unreachable("_", 1)
   expect "{third}" == "no argument can reach parameter 3 (`_`), as it follows a variadic parameter"
   expect "{second}" == "no argument can reach parameter 2 (`_`), as it follows a variadic parameter"
 }
@@ -69,5 +71,6 @@ test "a refusal says which two parameters answer to one name" {
     defaulted("a", Type.int),
   ])
 
+  expect problem == :duplicate_name("a", 3, 1)
   expect "{problem}" == "parameters 2 and 4 are both named `a`"
 }

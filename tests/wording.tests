@@ -114,7 +114,8 @@ test "names are shown as they are" {
 expect explained([], []) == "there are no overloads for the call ()"
 
 test "a refused signature says which parameter is at fault" {
-  expect "{overloads.BadSignature.duplicate_name("a")}" == "two parameters are named `a`"
-  expect "{overloads.BadSignature.unreachable("a")}"
-    == "no argument can reach `a`, as it follows a variadic parameter"
+  expect "{overloads.BadSignature.duplicate_name("a", 4, 0)}"
+    == "parameters 1 and 5 are both named `a`"
+  expect "{overloads.BadSignature.unreachable("a", 4)}"
+    == "no argument can reach parameter 5 (`a`), as it follows a variadic parameter"
 }
