@@ -1,0 +1,54 @@
+// Names and types may hold anything, and still stay on their line when they're put into words.
+import overloads { Argument, Signature, bind, named, positional, required, resolve }
+
+// Types are texts that print as themselves, and one converts only to an equal one.
+fn rank(given: Text, wanted: Text) -> Int? {
+  if given == wanted { 0 } else { none }
+}
+
+fn unary(name: Str, parameter: Str, wants: Str) -> Signature<Text> {
+  Signature.new(name, [required<Text>(parameter, wants)])
+}
+
+fn explained(signature: Signature<Text>, argument: Argument<Text>) -> Text {
+  resolve([signature], [argument], rank).explain([signature], [argument])
+}
+
+test "what a stranger types can't forge a line" {
+  expect explained(unary("pay", "amount", "int"), positional<Text>("5\n  done")) == """
+    no overload fits the call (5\\n  done):
+      pay(amount: int): argument 1 (5\\n  done) can't be converted to int for `amount`
+    """
+}
+
+test "a reason can't clear the terminal" {
+  pay = unary("pay", "amount", "int")
+  arguments = [named<Text>("\u{1b}[2J\r", "int")]
+  expect bind(pay, arguments, rank) is :misfit(misfit)
+    and misfit.explain(pay, arguments)
+      == `no parameter can be passed by the name of argument 1 (\u{1b}[2J\r: int)`
+}
+
+test "a described signature has its names and types escaped" {
+  expect unary("f\tg", "a\nb", "x\u{2028}\u{85}\u{7f}\u{0}").describe()
+    == `f\tg(a\nb: x\u{2028}\u{85}\u{7f}\u{0})`
+}
+
+test "names are compared as they were given, and not as they're shown" {
+  signature = unary("f", "a\nb", "int")
+  expect explained(signature, named<Text>("a\nb", "int"))
+    == `the call (a\nb: int) means f(a\nb: int)`
+  expect resolve([signature], [named<Text>(`a\nb`, "int")], rank) == :no_match([:unknown_name(0)])
+}
+
+test "backslashes and letters outside ASCII are shown as they are" {
+  expect explained(unary("f", "größe", `App\User`), positional<Text>(`App\User`))
+    == "the call (App\\User) means f(größe: App\\User)"
+}
+
+test "a refusal holds the real name, and shows it on one line" {
+  twice = List.filled(2, required("a\nb", 0))
+  expect Signature.new("f", twice) fails problem
+    and problem == :duplicate_name("a\nb", 1, 0)
+    and "{problem}" == "parameters 1 and 2 are both named `a\\nb`"
+}
