@@ -1,5 +1,7 @@
 // Laws about more than one call. This file is only here for its proofs, and users can't import it.
-import ./overloads { Argument, Candidate, Resolution, Signature, bind, is_better, resolve }
+import ./overloads {
+  Argument, Candidate, Resolution, Signature, bind, has_only_line_feeds, is_better, resolve,
+}
 
 // Says whether the signature at `at` is the winner.
 pub spec fn has_won(resolution: Resolution, at: Int) -> Bool {
@@ -67,4 +69,21 @@ pub fn bind_and_explain(
 
   :misfit(misfit) = bind(signature, arguments, rank) else return none
   misfit.explain(signature, arguments)
+}
+
+// Whatever the names and types contain, an explanation is one line, plus one for each rival or each
+// signature that doesn't fit. Here the types are texts, since an Int prints nothing to escape.
+pub fn explain_with_any_types(
+  signatures: [Signature<Text>],
+  arguments: [Argument<Text>],
+  rank: fn(Text, Text) -> Int?,
+) -> (Resolution, Text) {
+  claim has_only_line_feeds(result.1, match result.0 {
+    :chosen(_) => 0
+    :ambiguous(rivals) => rivals.size
+    :no_match(_) => signatures.size
+  })
+
+  resolution = resolve(signatures, arguments, rank)
+  (resolution, resolution.explain(signatures, arguments))
 }

@@ -219,3 +219,13 @@ pub spec fn is_in_order(candidates: [Candidate]) -> Bool {
     every earlier in 0..later { candidates[earlier].signature < candidates[later].signature }
   }
 }
+
+// The characters of a text that could end its line or command a terminal, in order.
+pub spec fn controls_in(text: [u8]) -> List<Int> {
+  utf8_chars(text).filter(n => n <= 0x1f or 0x7f <= n <= 0x9f or n == 0x2028 or n == 0x2029)
+}
+
+// Says whether a text has exactly `count` line feeds, and no other such character.
+pub spec fn has_only_line_feeds(text: [u8], count: Int) -> Bool {
+  controls_in(text).size == count and every n in controls_in(text) { n == 0x0a }
+}

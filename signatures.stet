@@ -84,6 +84,8 @@ pub type BadSignature =
 
 BadSignature is Shown {
   fn text(self) -> Text {
+    claim controls_in(result).is_empty()
+
     match self {
       :duplicate_name(name, at, earlier) =>
         "parameters {earlier + 1} and {at + 1} are both named `{name}`"

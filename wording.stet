@@ -9,6 +9,13 @@ pub fn Resolution.explain<Given: Owned + Shown, Wanted: Owned + Shown>(
   signatures: [Signature<Wanted>],
   arguments: [Argument<Given>],
 ) -> Text {
+  // It's one line, plus one for each rival or each signature that doesn't fit.
+  claim has_only_line_feeds(result, match self {
+    :chosen(_) => 0
+    :ambiguous(rivals) => rivals.size
+    :no_match(misfits) => misfits.size
+  })
+
   call = "({arguments.map(argument => argument_text(argument)).join(", ")})"
   match self {
     :chosen(winner) => "the call {call} means {signatures[winner.signature].describe()}"
@@ -35,6 +42,8 @@ pub fn Misfit.explain<Given: Owned + Shown, Wanted: Owned + Shown>(
   signature: Signature<Wanted>,
   arguments: [Argument<Given>],
 ) -> Text {
+  claim controls_in(result).is_empty()
+
   match self {
     :too_many(at) => "no parameter is left for {mention(arguments, at)}"
     :unknown_name(at) => "no parameter can be passed by the name of {mention(arguments, at)}"
@@ -50,6 +59,8 @@ pub fn Misfit.explain<Given: Owned + Shown, Wanted: Owned + Shown>(
 
 // Writes a signature as in `f(a: int, b?: int, *rest: int, named c: int, **options: text)`.
 pub fn Signature.describe<Wanted: Owned + Shown>(self) -> Text {
+  claim controls_in(result).is_empty()
+
   "{@name}({@parameters.map(parameter => parameter_text(parameter)).join(", ")})"
 }
 

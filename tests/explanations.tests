@@ -1,11 +1,23 @@
 // Compares explanations with a plain version of their wording, which calls none of wording.stet.
-import overloads { Argument, Misfit, Resolution, Signature }
+import overloads { Argument, BadSignature, Misfit, Parameter, Resolution, Signature }
 import random
 import ./model { Case }
 
-fn plain_signature(signature: Signature<Int>) -> Text {
+fn plain_char(c: Char) -> Text {
+  n = Int(c)
+  if n == 10 { return `\n` }
+  if n == 13 { return `\r` }
+  if n == 9 { return `\t` }
+  is_listed = n < 32 or 127 <= n < 160 or n == 8232 or n == 8233
+  if is_listed { `\u{` + n.to_radix(16) + `}` } else { "{c}" }
+}
+
+// How a name or a type is written.
+fn plain<T: Shown>(value: T) -> Text { "{value}".char_list().map(c => plain_char(c)).join("") }
+
+fn plain_signature<T: Owned + Shown>(signature: Signature<T>) -> Text {
   parameters = signature.parameters.map(parameter => {
-    name = parameter.name
+    name = plain(parameter.name)
     label = match parameter.kind {
       :required(:either) => name
       :required(:by_position) => "positional {name}"
@@ -17,28 +29,34 @@ fn plain_signature(signature: Signature<Int>) -> Text {
       :named_variadic => "**{name}"
     }
 
-    "{label}: {parameter.wants}"
+    "{label}: {plain(parameter.wants)}"
   })
 
-  "{signature.name}({parameters.join(", ")})"
+  "{plain(signature.name)}({parameters.join(", ")})"
 }
 
-fn plain_arguments(arguments: [Argument<Int>]) -> List<Text> {
-  arguments.map(argument => (argument.name.map(name => "{name}: ") else "") + "{argument.given}")
+fn plain_arguments<T: Owned + Shown>(arguments: [Argument<T>]) -> List<Text> {
+  arguments.map(argument => {
+    (argument.name.map(name => "{plain(name)}: ") else "") + plain(argument.given)
+  })
 }
 
-fn plain_reason(misfit: Misfit, signature: Signature<Int>, arguments: [Argument<Int>]) -> Text {
+fn plain_reason<T: Owned + Shown>(
+  misfit: Misfit,
+  signature: Signature<T>,
+  arguments: [Argument<T>],
+) -> Text {
   var mentions = List<Text>()
   for text in plain_arguments(arguments) { mentions.push("argument {mentions.size + 1} ({text})") }
 
   names = signature.parameters.map(parameter => parameter.name)
   labels = List.filled_by(names.size, at => {
     is_shared = names[..at].has(names[at]) or names[at + 1..].has(names[at])
-    if is_shared { "parameter {at + 1} (`{names[at]}`)" } else { "`{names[at]}`" }
+    if is_shared { "parameter {at + 1} (`{plain(names[at])}`)" } else { "`{plain(names[at])}`" }
   })
 
   kinds = signature.parameters.map(parameter => parameter.kind)
-  types = signature.parameters.map(parameter => parameter.wants)
+  types = signature.parameters.map(parameter => plain(parameter.wants))
   match misfit {
     :too_many(argument) => "no parameter is left for {mentions[argument]}"
     :unknown_name(argument) => "no parameter can be passed by the name of {mentions[argument]}"
@@ -53,16 +71,20 @@ fn plain_reason(misfit: Misfit, signature: Signature<Int>, arguments: [Argument<
   }
 }
 
-fn plain_lines(resolution: Resolution, case: Case) -> List<Text> {
-  call = "the call ({plain_arguments(case.arguments).join(", ")})"
-  headings = case.signatures.map(signature => plain_signature(signature))
+fn plain_lines<T: Owned + Shown>(
+  resolution: Resolution,
+  signatures: [Signature<T>],
+  arguments: [Argument<T>],
+) -> List<Text> {
+  call = "the call ({plain_arguments(arguments).join(", ")})"
+  headings = signatures.map(signature => plain_signature(signature))
   match resolution {
     :chosen(winner) => ["{call} means {headings[winner.signature]}"]
     :ambiguous(rivals) =>
       ["{call} is ambiguous between:"] + rivals.map(rival => "  {headings[rival.signature]}")
     :no_match(_) if headings.is_empty() => ["there are no overloads for {call}"]
     :no_match(misfits) => ["no overload fits {call}:"] + List.filled_by(headings.size, at => {
-      "  {headings[at]}: {plain_reason(misfits[at], case.signatures[at], case.arguments)}"
+      "  {headings[at]}: {plain_reason(misfits[at], signatures[at], arguments)}"
     })
   }
 }
@@ -70,12 +92,75 @@ fn plain_lines(resolution: Resolution, case: Case) -> List<Text> {
 fn expect_plain_wording(case: Case) {
   resolution = case.resolve()
   expect resolution.explain(case.signatures, case.arguments)
-    == plain_lines(resolution, case).join("\n")
+    == plain_lines(resolution, case.signatures, case.arguments).join("\n")
 }
 
 test "random calls are explained as the plain version does" (seed: u64) {
   var rng = random.new(seed)
   expect_plain_wording(Case(edit rng))
+}
+
+// Puts `odd` into every name and type. That mustn't change the result, or how many lines it takes.
+fn expect_plain_wording_with(case: Case, odd: Str) {
+  signatures = case.signatures.map(
+    signature => Signature.new(
+      odd + signature.name,
+      signature.parameters.map(parameter => Parameter {
+        name: parameter.name + odd,
+        wants: "{parameter.wants}{odd}",
+        kind: parameter.kind,
+      }),
+    )
+  )
+
+  arguments = case.arguments.map(argument => Argument {
+    name: argument.name.map(name => name + odd),
+    given: "{argument.given}{odd}",
+  })
+
+  resolution = overloads.resolve(
+    signatures,
+    arguments,
+    (given, wanted) => case.table[given[0] - '0'][wanted[0] - '0'],
+  )
+  expect resolution == case.resolve()
+  expect resolution.explain(signatures, arguments).split_text("\n")
+    == plain_lines(resolution, signatures, arguments).map(line => line[..])
+
+  for at, signature in signatures {
+    expect signature.describe() == plain_signature(signature)
+    if resolution is :no_match(misfits) {
+      expect misfits[at].explain(signature, arguments)
+        == plain_reason(misfits[at], signature, arguments)
+    }
+  }
+}
+
+test "so are calls with any text in their names and types" (seed: u64, odd: Text) {
+  var rng = random.new(seed)
+  expect_plain_wording_with(Case(edit rng), odd)
+}
+
+test "and a fixed sample, with each kind of character that's escaped" {
+  odd = each("\n", "\r\n", "\u{1b}[2J\t", "é\u{85}\\n\u{2029}😀")
+  var rng = random.new(1)
+  for _ in 0..200 { expect_plain_wording_with(Case(edit rng), odd) }
+}
+
+test "a refusal's name is written as the plain version does" (name: Text) {
+  expect "{BadSignature.duplicate_name(name, 1, 0)}"
+    == "parameters 1 and 2 are both named `{plain(name)}`"
+  expect "{BadSignature.unreachable(name, 1)}"
+    == "no argument can reach parameter 2 (`{plain(name)}`), as it follows a variadic parameter"
+}
+
+test "every character is written as the plain version does, alone or beside one that's escaped" {
+  set_time_limit(120s)
+  for n in 0..=0x10_ffff {
+    c = Char.of(u32(n)) else continue
+    expect Signature<Int>.new("{c}", []).describe() == "{plain_char(c)}()"
+    expect Signature<Int>.new("\t{c}", []).describe() == "\\t{plain_char(c)}()"
+  }
 }
 
 // The shapes in which a reason that points at the wrong place would read differently.
