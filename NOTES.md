@@ -1,8 +1,9 @@
 # Notes
 
 ## Open questions
-- Should explanations escape what they quote? Here they don't, so an argument's name with a line
-  break in it can forge a line of a chat bot's reply. Escaping would also change how types print.
+- Should a reason give a parameter's number if another's name only looks the same once it's
+  escaped? Here it doesn't, since names are compared exactly as given. So if one is `a`, a line feed
+  and `b`, and another is `a`, `\`, `n` and `b`, both get the reason "`a\nb` needs an argument".
 
 ## Rules that must always hold
 1. The overload that I get is at least as good as every other one that fits, on every argument.
@@ -14,6 +15,9 @@
    unbeaten, and then I'm told all of those.
 6. If nothing fits, I get a true reason for each signature.
 7. A refused signature tells me exactly which parameter is the first at fault.
+8. Whatever the names and types contain, an explanation is one line, plus one for each rival or each
+   signature that doesn't fit. Apart from the line feeds between those, no text from the package
+   holds a character from U+0000 to U+001F or from U+007F to U+009F, or U+2028 or U+2029.
 
 ## Other rules
 - A positional argument after a named one takes the first parameter that's still unfilled, so
@@ -29,6 +33,6 @@
 - A parameter that gets no argument isn't ranked, so its type plays no part in the choice.
 - A signature's name plays no part either, and two identical signatures are ambiguous.
 - Rivals are listed in the order of their signatures. With no signatures, the result is no match.
-- Explanations and refusals count arguments and parameters from 1, and don't escape names or types.
+- Explanations and refusals count arguments and parameters from 1.
 - A reason gives a parameter's number if another has the same name. If a missing parameter can only
   be passed by position, or only by name, it says which.

@@ -55,7 +55,14 @@ demo/main.stet is a chat bot that routes commands to their handlers. There an ar
 
 `rank` has to give the same answer whenever it's asked about the same pair. It may fail, and then `resolve` fails in the same way. `bind(signature, arguments, rank)` tries just one signature.
 
-If your types can be printed, `resolution.explain(signatures, arguments)` puts a result into words. Give it the lists that you resolved, since with others it may be wrong or panic. Names and types aren't escaped, so check a stranger's for line breaks and control characters before you show the text.
+If your types can be printed, `resolution.explain(signatures, arguments)` puts a result into words. Give it the lists that you resolved, since with others it may be wrong or panic.
+
+An explanation is one line, plus one for each rival or each signature that doesn't fit. Names and types are escaped there, and in a single reason, `signature.describe()` and the text of a `BadSignature`:
+- A line feed is written as `\n`, a carriage return as `\r` and a tab as `\t`.
+- Any other character from U+0000 to U+001F or from U+007F to U+009F, and U+2028 and U+2029, is written as in `\u{1b}`.
+- Everything else is left as it is, including backslashes, text direction marks and markup. So two different names can look the same.
+
+That's only for display. Names are stored and compared exactly as you gave them, and a `BadSignature` holds the real one.
 
 ## The rules
 **Binding** goes through the arguments from left to right, without looking at types.
@@ -74,7 +81,7 @@ The winner has to beat every other candidate.
 Binding takes time linear in the arguments and parameters. The number of comparisons is at worst quadratic in the candidates: 5,000 tied rivals take about 0.2 s. Each comparison is linear in the arguments and the two signatures' parameters.
 
 ## What's proved
-The proofs are checked with Int as the representation of types, for any ranking function that has no side effects.
+The proofs are checked with Int as the representation of types, for any ranking function that has no side effects. Those about lines are also checked with Text, which can hold any character.
 
 **The choice**
 - The winner fits, and beats every other signature that does, so it ranks at least as well on every argument.
@@ -90,17 +97,22 @@ The proofs are checked with Int as the representation of types, for any ranking 
 - So a parameter that answers to a name in the call is never `:missing`, and a signature with a `variadic` parameter never gives `:too_many`.
 - `Signature.new` fails exactly when a parameter answers to an earlier one's name, or is cut off by a variadic one. It gives the position and the name of the first such parameter, and says which of the two is wrong. For a repeated name, it also gives the position of the earlier parameter that answers to it. Otherwise it keeps your name and parameters.
 
+**Lines**
+- Whatever the names and types contain, an explanation has exactly one line feed for each rival or each signature that doesn't fit, and no other character that's listed above for escaping.
+- A single reason, a described signature and the text of a `BadSignature` have none of those characters at all.
+
 **No panics**
 - `resolve`, `bind` and `Signature.new` always finish, and never panic.
 - The same goes for `explain`, of a resolution or of one reason, when it's given the lists that were resolved (proved.stet). Your program doesn't inherit that proof, so under `must not panic` it can call `resolve` but not `explain`.
 
-**Where the proofs stop.** They say nothing of a call in which memory runs out, or your ranking function panics or never returns. If that function fails, there's no result for them to describe. They don't cover the code that prints your own types, or what an explanation says. rules.stet defines the terms that the claims use, so they're only as right as it is.
+**Where the proofs stop.** They say nothing of a call in which memory runs out, or your ranking function panics or never returns. If that function fails, there's no result for them to describe. They don't cover the code that prints your own types, or what an explanation says on its lines. rules.stet defines the terms that the claims use, so they're only as right as it is.
 
 ## What's checked at run time
 `explain` checks each position against the lists that it's given, and panics if one is out of range. It checks nothing else, so with other lists that are long enough, it blames or names the wrong signatures without warning.
 
 ## What's only tested
 - What explanations say: that they name every rival, and the right signatures, parameters and arguments. tests/explanations.tests compares them with a plain version on random calls, and tests/wording.tests has examples. tests/reading.tests checks that a reason points at just one parameter, that a missing one can be passed as it says, and that a refusal's text has the right numbers.
+- How each character is written, and that the others are kept. tests/explanations.tests tries every character, and random calls with any text in their names and types. tests/escaping.tests has examples.
 - The functions that make parameters and arguments, how often `rank` is called, that its failures reach you, and the demo.
 - Large inputs: test/large.stet resolves and explains 200,000 signatures, and resolves calls with 200,000 arguments. It fails if one takes over 10 s, which quadratic binding would.
 

@@ -6,7 +6,7 @@
 
 pub module
 
-part signatures, binding, choice, wording, rules
+part signatures, binding, choice, wording, escaping, rules
 
 // A signature that the call fits, by its position, and how the call fits it.
 pub data Candidate { signature: Size, binding: Binding }

@@ -86,12 +86,12 @@ BadSignature is Shown {
   fn text(self) -> Text {
     claim controls_in(result).is_empty()
 
-    match self {
+    escaped(match self {
       :duplicate_name(name, at, earlier) =>
         "parameters {earlier + 1} and {at + 1} are both named `{name}`"
       :unreachable(name, at) =>
         "no argument can reach parameter {at + 1} (`{name}`), as it follows a variadic parameter"
-    }
+    })
   }
 }
 

@@ -1,9 +1,11 @@
 // Puts results into words for people. Here arguments and parameters are counted from 1.
+//
+// Names and types may hold anything, so whatever is returned to a caller goes through `escaped`.
 
 part of overloads
 
 // Says which signature was chosen, which were tied, or why each one doesn't fit. It has to be given
-// the signatures and the arguments that were resolved. Names and types aren't escaped.
+// the signatures and the arguments that were resolved.
 pub fn Resolution.explain<Given: Owned + Shown, Wanted: Owned + Shown>(
   self,
   signatures: [Signature<Wanted>],
@@ -16,24 +18,39 @@ pub fn Resolution.explain<Given: Owned + Shown, Wanted: Owned + Shown>(
     :no_match(misfits) => misfits.size
   })
 
-  call = "({arguments.map(argument => argument_text(argument)).join(", ")})"
+  call = escaped("({arguments.map(argument => argument_text(argument)).join(", ")})")
   match self {
     :chosen(winner) => "the call {call} means {signatures[winner.signature].describe()}"
     :ambiguous(rivals) => {
       var text = "the call {call} is ambiguous between:"
-      for rival in rivals { text.add("\n  {signatures[rival.signature].describe()}") }
+      for at, rival in rivals {
+        invariant has_only_line_feeds(text, at)
+
+        add_line(edit text, signatures[rival.signature].describe())
+      }
+
       text
     }
     :no_match([]) => "there are no overloads for the call {call}"
     :no_match(misfits) => {
       var text = "no overload fits the call {call}:"
       for at, misfit in misfits {
-        text.add("\n  {signatures[at].describe()}: {misfit.explain(signatures[at], arguments)}")
+        invariant has_only_line_feeds(text, at)
+
+        signature = signatures[at]
+        add_line(edit text, "{signature.describe()}: {misfit.explain(signature, arguments)}")
       }
 
       text
     }
   }
+}
+
+fn add_line(edit text: Text, line: Str) {
+  proved require controls_in(line).is_empty()
+  claim controls_in(text) == controls_in(old text) + [0x0a]
+
+  text.add("\n  {line}")
 }
 
 // Words one reason. It has to be given the signature and the arguments that didn't fit.
@@ -44,7 +61,7 @@ pub fn Misfit.explain<Given: Owned + Shown, Wanted: Owned + Shown>(
 ) -> Text {
   claim controls_in(result).is_empty()
 
-  match self {
+  escaped(match self {
     :too_many(at) => "no parameter is left for {mention(arguments, at)}"
     :unknown_name(at) => "no parameter can be passed by the name of {mention(arguments, at)}"
     :given_twice(first, second) =>
@@ -54,14 +71,14 @@ pub fn Misfit.explain<Given: Owned + Shown, Wanted: Owned + Shown>(
       wants = signature.parameters[target].wants
       "{mention(arguments, at)} can't be converted to {wants} for {signature.mention(target)}"
     }
-  }
+  })
 }
 
 // Writes a signature as in `f(a: int, b?: int, *rest: int, named c: int, **options: text)`.
 pub fn Signature.describe<Wanted: Owned + Shown>(self) -> Text {
   claim controls_in(result).is_empty()
 
-  "{@name}({@parameters.map(parameter => parameter_text(parameter)).join(", ")})"
+  escaped("{@name}({@parameters.map(parameter => parameter_text(parameter)).join(", ")})")
 }
 
 fn parameter_text<Wanted: Owned + Shown>(parameter: Parameter<Wanted>) -> Text {

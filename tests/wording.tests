@@ -105,8 +105,8 @@ test "a call that passed a missing parameter in the wrong way is told the right 
   expect reason(rest, by_position([:int, :int])) == "`last` needs a named argument"
 }
 
-test "names are shown as they are" {
-  name = each("", "größe", "a`b", "two\nlines")
+test "names that need no escaping are shown as they are" {
+  name = each("", "größe", "a`b", `two\nlines`)
   expect explained([f([required<Type>(name, :int)])], [])
     == "no overload fits the call ():\n  f({name}: int): `{name}` needs an argument"
 }

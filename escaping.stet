@@ -1,0 +1,43 @@
+// Keeps a text on one line, and free of the characters that command a terminal.
+
+part of overloads
+
+// Backslashes are left alone, so that a type such as `App\User` stays readable. Two texts can
+// therefore come out the same, and the result is only for display.
+fn escaped(take text: Text) -> Text {
+  claim controls_in(result).is_empty()
+
+  if not text.chars.any(needs_escape) { return text }
+
+  var shown = ""
+  for c in text.chars {
+    invariant controls_in(shown).is_empty()
+
+    match c {
+      '\n' => shown.add(`\n`)
+      '\r' => shown.add(`\r`)
+      '\t' => shown.add(`\t`)
+      _ if needs_escape(c) => shown.add("\\u\{{Int(c).hex(1)}\}")
+      else => shown.push_char(c)
+    }
+  }
+
+  shown
+}
+
+// Char.is_unsafe_to_print would also catch direction marks, which are shown as they are.
+fn needs_escape(c: Char) -> Bool {
+  c is '\u{0}'..='\u{1f}' | '\u{7f}'..='\u{9f}' | '\u{2028}' | '\u{2029}'
+}
+
+proof fn controls_of_join(a: [u8], b: [u8]) {
+  about controls_in(a + b)
+  claim if is_utf8(a) { controls_in(a + b) == controls_in(a) + controls_in(b) }
+
+  if is_utf8(a) { utf8_chars_join(a, b) }
+}
+
+proof fn printable_has_no_controls(text: [u8]) {
+  about controls_in(text)
+  claim if every b in text { 0x20 <= b < 0x7f } { controls_in(text).is_empty() }
+}
