@@ -114,6 +114,6 @@ The proofs are checked with Int as the representation of types, for any ranking 
 - What explanations say: that they name every rival, and the right signatures, parameters and arguments. tests/explanations.tests compares them with a plain version on random calls, and tests/wording.tests has examples. tests/reading.tests checks that a reason points at just one parameter, that a missing one can be passed as it says, and that a refusal's text has the right numbers.
 - How each character is written, and that the others are kept. tests/explanations.tests tries every character, and random calls with any text in their names and types. tests/escaping.tests has examples.
 - The functions that make parameters and arguments, how often `rank` is called, that its failures reach you, and the demo.
-- Large inputs: test/large.stet resolves and explains 200,000 signatures, and resolves calls with 200,000 arguments. It fails if one takes over 10 s, which quadratic binding would.
+- Large inputs: test/large.stet resolves and explains 200,000 signatures, resolves calls with 200,000 arguments, refuses a signature with as many parameters, and escapes names of 6,000,000 characters. It fails if one takes over 10 s, which quadratic binding would.
 
 As a check on rules.stet, tests/model.tests compares results and refusals with a second, plain statement of the rules. It tries small signatures and calls in every combination of kinds, and random larger ones.

@@ -13,3 +13,7 @@ test "an ambiguous message runs no handler" {
       pay(who: user, gift: word)
     """
 }
+
+test "a message can't clear the terminal through its reply" {
+  expect reply("dance \u{1b}[2J") == `Sorry, there are no overloads for the call (\u{1b}[2J)`
+}

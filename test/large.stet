@@ -83,8 +83,36 @@ fn many_reasons() {
   }
 }
 
+fn long_names() {
+  count = 2_000_000
+  name = "é\n\u{1b}".repeat(count)
+  shown = "é\\n\\u\{1b\}".repeat(count)
+  signatures = [Signature.new(name, [required(name, 0)])]
+  arguments = [named(name, 0)]
+  chosen = timed("names of 6,000,000 characters", signatures, arguments)
+  start = Clock.monotonic()
+  text = chosen.explain(signatures, arguments)
+  check_time("escaping those", start)
+  if text != "the call ({shown}: 0) means {shown}({shown}: 0)" { panic("each should be escaped") }
+}
+
+fn late_refusal() {
+  count = 200_000
+  parameters = List.filled_by(count, n => required("p{n}", 0)) + [required("p7", 0)]
+  start = Clock.monotonic()
+  _ = Signature.new("f", parameters) catch problem {
+    check_time("refusing the last of 200,001 parameters", start)
+    if problem != :duplicate_name("p7", count, 7) { panic("the last should be blamed") }
+    return
+  }
+
+  panic("the signature should be refused")
+}
+
 fn main() {
   many_signatures()
   many_arguments()
   many_reasons()
+  long_names()
+  late_refusal()
 }
