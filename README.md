@@ -62,7 +62,7 @@ An explanation is one line, plus one for each rival or each signature that doesn
 - Any other character from U+0000 to U+001F or from U+007F to U+009F, and U+2028 and U+2029, is written as in `\u{1b}`.
 - Everything else is left as it is, including backslashes, text direction marks and markup. So two different names can look the same.
 
-That's only for display. Names are stored and compared exactly as you gave them, and a `BadSignature` holds the real one.
+That's only for display. Names are stored and compared exactly as you gave them, and a `BadSignature` holds the real one. If you print an `Argument` or a `Parameter` yourself, you get Stet's own form for a record, which leaves some of those characters in.
 
 ## The rules
 **Binding** goes through the arguments from left to right, without looking at types.
@@ -111,7 +111,7 @@ The proofs are checked with Int as the representation of types, for any ranking 
 `explain` checks each position against the lists that it's given, and panics if one is out of range. It checks nothing else, so with other lists that are long enough, it blames or names the wrong signatures without warning.
 
 ## What's only tested
-- What explanations say: that they name every rival, and the right signatures, parameters and arguments. tests/explanations.tests compares them with a plain version on random calls, and tests/wording.tests has examples. tests/reading.tests checks that a reason points at just one parameter, that a missing one can be passed as it says, and that a refusal's text has the right numbers.
+- What explanations say: that they name every rival, and the right signatures, parameters and arguments. tests/explanations.tests compares them with a plain version on random calls, and tests/wording.tests has examples. tests/reading.tests checks, for names that need no escaping, that a reason points at just one parameter, that a missing one can be passed as it says, and that a refusal's text has the right numbers.
 - How each character is written, and that the others are kept. tests/explanations.tests tries every character, and random calls with any text in their names and types. tests/escaping.tests has examples.
 - The functions that make parameters and arguments, how often `rank` is called, that its failures reach you, and the demo.
 - Large inputs: test/large.stet resolves and explains 200,000 signatures, resolves calls with 200,000 arguments, refuses a signature with as many parameters, and escapes names of 6,000,000 characters. It fails if one takes over 10 s, which quadratic binding would.
