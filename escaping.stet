@@ -33,8 +33,6 @@ fn needs_escape(c: Char) -> Bool {
 proof fn controls_of_join(a: [u8], b: [u8]) {
   about controls_in(a + b)
   claim if is_utf8(a) { controls_in(a + b) == controls_in(a) + controls_in(b) }
-
-  if is_utf8(a) { utf8_chars_join(a, b) }
 }
 
 proof fn printable_has_no_controls(text: [u8]) {

@@ -23,20 +23,13 @@ pub fn Resolution.explain<Given: Owned + Shown, Wanted: Owned + Shown>(
     :chosen(winner) => "the call {call} means {signatures[winner.signature].describe()}"
     :ambiguous(rivals) => {
       var text = "the call {call} is ambiguous between:"
-      for at, rival in rivals {
-        invariant has_only_line_feeds(text, at)
-
-        add_line(edit text, signatures[rival.signature].describe())
-      }
-
+      for rival in rivals { add_line(edit text, signatures[rival.signature].describe()) }
       text
     }
     :no_match([]) => "there are no overloads for the call {call}"
     :no_match(misfits) => {
       var text = "no overload fits the call {call}:"
       for at, misfit in misfits {
-        invariant has_only_line_feeds(text, at)
-
         signature = signatures[at]
         add_line(edit text, "{signature.describe()}: {misfit.explain(signature, arguments)}")
       }
