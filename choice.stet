@@ -1,104 +1,153 @@
-// Compares the candidates that a call fits.
+// Picks the best of the candidates that a call fits, when there's no subtype test.
 
 part of overloads
 
-// Says whether `a` is a better fit than `b`, for the same call. Ranks are compared argument by
-// argument and never added up, so a gain on one argument can't pay for a loss on another.
-fn beats(a: Binding, b: Binding) -> Bool {
-  proved require a.ranks.size == b.ranks.size
-  proved require collects_no_extra(a.sources, a.targets), collects_no_extra(b.sources, b.targets)
-  claim result == is_better(a, b)
+// Says which of the two beats the other, if either does. Ranks are compared argument by argument
+// and never added up, so a gain on one argument can't pay for a loss on another.
+inline fn better_of<Wanted: Owned>(
+  first: Candidate,
+  second: Candidate,
+  signatures: [Signature<Wanted>],
+  tie_rules: [TieRule],
+) -> Side? {
+  proved require first.signature < signatures.size, second.signature < signatures.size
+  proved require first.binding.ranks.size == second.binding.ranks.size
+  proved require collects_no_extra(first.binding.sources, first.binding.targets)
+  proved require collects_no_extra(second.binding.sources, second.binding.targets)
+  claim (result == :first) == is_ahead(first, second, signatures, tie_rules)
+  claim (result == :second) == is_ahead(second, first, signatures, tie_rules)
 
-  for at, rank in a.ranks {
-    if rank > b.ranks[at] { return false }
+  var first_gains = false, second_gains = false
+  for at, rank in first.binding.ranks {
+    if rank < second.binding.ranks[at] { first_gains = true }
+    if rank > second.binding.ranks[at] { second_gains = true }
+    if first_gains and second_gains { return none }
   }
 
-  a.ranks != b.ranks or looseness(a) < looseness(b)
-}
-
-// Separates candidates whose ranks are equal on every argument, and lower is better. It counts the
-// arguments that were collected, then the variadic parameters, and then the defaults that were
-// used.
-fn looseness(binding: Binding) -> (Int, Int, Int) {
-  proved require collects_no_extra(binding.sources, binding.targets)
-  claim never panics
-  claim result == tie_breakers(binding.sources)
-
-  var collected = 0, variadics = 0, defaults = 0
-  for source in binding.sources {
-    match source {
-      :argument(_) => {}
-      :default => defaults += 1
-      :collected(arguments) => {
-        collected += arguments.size
-        variadics += 1
-      }
-    }
-  }
-
-  (collected, variadics, defaults)
+  if first_gains { return :first }
+  if second_gains { return :second }
+  (side, _) = try break_tie(
+    signatures[first.signature],
+    first.binding,
+    signatures[second.signature],
+    second.binding,
+    tie_rules,
+  )
+  side
 }
 
 // Returns the candidates that no other beats, in their order. Each is only compared with those that
 // are unbeaten so far, since whatever beat a dropped one also beats all that it did.
-fn unbeaten(take candidates: List<Candidate>) -> List<Candidate> {
+fn unbeaten<Wanted: Owned>(
+  take candidates: List<Candidate>,
+  signatures: [Signature<Wanted>],
+  tie_rules: [TieRule],
+) -> List<Candidate> {
   spec all = old candidates
   proved require every a in candidates {
     every b in candidates { a.binding.ranks.size == b.binding.ranks.size }
   }
 
-  proved require every a in candidates { collects_no_extra(a.binding.sources, a.binding.targets) }
+  proved require every a in candidates {
+    a.signature < signatures.size and collects_no_extra(a.binding.sources, a.binding.targets)
+  }
+
   proved require is_in_order(candidates)
   claim is_in_order(result)
   claim every kept in result { all.has(kept) }
   claim every kept in result {
-    every other in all { not is_better(other.binding, kept.binding) }
+    every other in all { not is_ahead(other, kept, signatures, tie_rules) }
   }
 
-  claim every other in all { has_or_beats(result, other) }
+  claim every other in all { has_or_beats(result, other, signatures, tie_rules) }
 
   var best = List<Candidate>()
   for at, candidate in take candidates {
     invariant is_in_order(best)
     invariant every kept in best { all[..at].has(kept) }
     invariant every kept in best {
-      every other in all[..at] { not is_better(other.binding, kept.binding) }
+      every other in all[..at] { not is_ahead(other, kept, signatures, tie_rules) }
     }
 
-    invariant every other in all[..at] { has_or_beats(best, other) }
+    invariant every other in all[..at] { has_or_beats(best, other, signatures, tie_rules) }
 
-    if best.any(rival => beats(rival.binding, candidate.binding)) { continue }
+    // No rival beats another, so the first that the candidate beats or loses to settles its place.
+    var side: Side? = none
+    for rival in best {
+      side = better_of(rival, candidate, signatures, tie_rules)
+      if side is not none { break }
+    }
+
+    if side == :first { continue }
     spec before = best
-    best.retain(rival => not beats(candidate.binding, rival.binding))
-    prove every kept in before { best.has(kept) or is_better(all[at].binding, kept.binding) }
+    if side == :second {
+      best.retain(rival => better_of(rival, candidate, signatures, tie_rules) != :second)
+    }
+
+    prove every kept in before {
+      best.has(kept) or is_ahead(all[at], kept, signatures, tie_rules)
+    }
+
     best.push(candidate)
     prove best.has(all[at])
-    prove every kept in before { best.has(kept) or is_better(all[at].binding, kept.binding) }
-    prove every other in all[..at] { has_or_beats(best, other) } by {
-      still_beaten(before, best, all[at], other)
+    prove every kept in before {
+      best.has(kept) or is_ahead(all[at], kept, signatures, tie_rules)
+    }
+
+    prove every other in all[..at] { has_or_beats(best, other, signatures, tie_rules) } by {
+      still_beaten(before, best, all[at], other, signatures, tie_rules)
     }
   }
 
   best
 }
 
-proof fn better_is_transitive(a: Binding, b: Binding, c: Binding) {
-  about is_better(a, b), is_better(b, c)
-  claim if is_better(a, b) and is_better(b, c) { is_better(a, c) }
+spec fn is_ahead<Wanted: Owned>(
+  a: Candidate,
+  b: Candidate,
+  signatures: [Signature<Wanted>],
+  rules: [TieRule],
+) -> Bool {
+  a.signature < signatures.size
+    and b.signature < signatures.size
+    and outranks(signatures[a.signature], a.binding, signatures[b.signature], b.binding, rules)
 }
 
-spec fn has_or_beats(best: [Candidate], other: Candidate) -> Bool {
-  any kept in best { kept == other or is_better(kept.binding, other.binding) }
+proof fn ahead_is_transitive<Wanted: Owned>(
+  a: Candidate,
+  b: Candidate,
+  c: Candidate,
+  signatures: [Signature<Wanted>],
+  rules: [TieRule],
+) {
+  about is_ahead(a, b, signatures, rules), is_ahead(b, c, signatures, rules)
+  claim if is_ahead(a, b, signatures, rules) and is_ahead(b, c, signatures, rules) {
+    is_ahead(a, c, signatures, rules)
+  }
+}
+
+spec fn has_or_beats<Wanted: Owned>(
+  best: [Candidate],
+  other: Candidate,
+  signatures: [Signature<Wanted>],
+  rules: [TieRule],
+) -> Bool {
+  any kept in best { kept == other or is_ahead(kept, other, signatures, rules) }
 }
 
 // A newcomer beats whatever the candidates that it displaces did.
-proof fn still_beaten(
+proof fn still_beaten<Wanted: Owned>(
   before: [Candidate],
   after: [Candidate],
   newcomer: Candidate,
   other: Candidate,
+  signatures: [Signature<Wanted>],
+  rules: [TieRule],
 ) {
-  require has_or_beats(before, other), after.has(newcomer)
-  require every kept in before { after.has(kept) or is_better(newcomer.binding, kept.binding) }
-  claim has_or_beats(after, other)
+  require has_or_beats(before, other, signatures, rules), after.has(newcomer)
+  require every kept in before {
+    after.has(kept) or is_ahead(newcomer, kept, signatures, rules)
+  }
+
+  claim has_or_beats(after, other, signatures, rules)
 }

@@ -6,7 +6,7 @@
 
 pub module
 
-part signatures, binding, choice, wording, escaping, rules
+part signatures, binding, choice, ties, wording, escaping, rules
 
 // A signature that the call fits, by its position, and how the call fits it.
 pub data Candidate { signature: Size, binding: Binding }
@@ -18,11 +18,13 @@ pub type Resolution =
 
 // Picks the signature that a call means. `rank` says how good the conversion from an argument to a
 // parameter is, where lower is better, or returns none to forbid it. It has to give the same answer
-// whenever it's asked about the same pair. If it fails, so does this call.
+// whenever it's asked about the same pair. If it fails, so does this call. Where two candidates'
+// ranks are all equal, the first of `tie_rules` that separates them decides.
 pub fn resolve<Given: Owned, Wanted: Owned, E>(
   signatures: [Signature<Wanted>],
   arguments: [Argument<Given>],
   rank: fn(Given, Wanted) -> Int? fails E,
+  tie_rules: [TieRule] = usual_tie_rules,
 ) -> Resolution fails E {
   claim never panics
   claim terminates
@@ -33,7 +35,7 @@ pub fn resolve<Given: Owned, Wanted: Owned, E>(
       and bind(signatures[winner.signature], arguments, rank) == :fits(winner.binding)
       and every at, other in signatures {
         if at != winner.signature and bind(other, arguments, rank) is :fits(binding) {
-          is_better(winner.binding, binding)
+          outranks(signatures[winner.signature], winner.binding, other, binding, tie_rules)
         }
       }
   }
@@ -45,7 +47,7 @@ pub fn resolve<Given: Owned, Wanted: Owned, E>(
         and bind(signatures[rival.signature], arguments, rank) == :fits(rival.binding)
         and every other in signatures {
           if bind(other, arguments, rank) is :fits(binding) {
-            not is_better(binding, rival.binding)
+            not outranks(other, binding, signatures[rival.signature], rival.binding, tie_rules)
           }
         }
     }
@@ -55,7 +57,10 @@ pub fn resolve<Given: Owned, Wanted: Owned, E>(
   claim if succeeds and result is :ambiguous(rivals) {
     every at, other in signatures {
       if bind(other, arguments, rank) is :fits(binding) {
-        any rival in rivals { rival.signature == at or is_better(rival.binding, binding) }
+        any rival in rivals {
+          rival.signature == at
+            or outranks(signatures[rival.signature], rival.binding, other, binding, tie_rules)
+        }
       }
     }
   }
@@ -107,10 +112,10 @@ pub fn resolve<Given: Owned, Wanted: Owned, E>(
     }
   }
 
-  best = unbeaten(candidates)
+  var best = unbeaten(candidates, signatures, tie_rules)
   match best.size {
     0 => :no_match(misfits)
-    1 => :chosen(best[0])
+    1 => :chosen(best.remove(0))
     else => :ambiguous(best)
   }
 }

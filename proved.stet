@@ -1,6 +1,6 @@
 // Laws about more than one call. This file is only here for its proofs, and users can't import it.
 import ./overloads {
-  Argument, Candidate, Resolution, Signature, bind, has_only_line_feeds, is_better, resolve,
+  Argument, Candidate, Resolution, Signature, TieRule, bind, has_only_line_feeds, resolve,
 }
 
 // Says whether the signature at `at` is the winner.
@@ -38,12 +38,13 @@ pub fn resolve_in_both_orders(
   places: [Size],
   arguments: [Argument<Int>],
   rank: fn(Int, Int) -> Int?,
+  tie_rules: [TieRule],
 ) -> (Resolution, Resolution) {
   proved require is_shuffle(declared, shuffled, origins, places)
   claim every at, origin in origins { has_won(result.0, origin) == has_won(result.1, at) }
   claim every at, origin in origins { is_tied(result.0, origin) == is_tied(result.1, at) }
 
-  (resolve(declared, arguments, rank), resolve(shuffled, arguments, rank))
+  (resolve(declared, arguments, rank, tie_rules), resolve(shuffled, arguments, rank, tie_rules))
 }
 
 // Explaining a result doesn't panic, given the lists that were resolved.
@@ -51,11 +52,12 @@ pub fn resolve_and_explain(
   signatures: [Signature<Int>],
   arguments: [Argument<Int>],
   rank: fn(Int, Int) -> Int?,
+  tie_rules: [TieRule],
 ) -> Text {
   claim never panics
   claim terminates
 
-  resolve(signatures, arguments, rank).explain(signatures, arguments)
+  resolve(signatures, arguments, rank, tie_rules).explain(signatures, arguments)
 }
 
 // Nor does explaining why a call doesn't fit one signature.
@@ -77,6 +79,7 @@ pub fn explain_with_any_types(
   signatures: [Signature<Text>],
   arguments: [Argument<Text>],
   rank: fn(Text, Text) -> Int?,
+  tie_rules: [TieRule],
 ) -> (Resolution, Text) {
   claim has_only_line_feeds(result.1, match result.0 {
     :chosen(_) => 0
@@ -84,6 +87,6 @@ pub fn explain_with_any_types(
     :no_match(_) => signatures.size
   })
 
-  resolution = resolve(signatures, arguments, rank)
+  resolution = resolve(signatures, arguments, rank, tie_rules)
   (resolution, resolution.explain(signatures, arguments))
 }

@@ -208,6 +208,56 @@ pub spec fn collects_no_extra(sources: [Source], targets: [Size]) -> Bool {
   tie_breakers(sources).0 <= targets.size
 }
 
+// What a tie rule counts against a candidate, so lower is better.
+pub spec fn tie_cost(rule: TieRule, priority: Int, binding: Binding) -> Int {
+  match rule {
+    :higher_priority => -priority
+    :fewer_collected => tie_breakers(binding.sources).0
+    :fewer_variadics => tie_breakers(binding.sources).1
+    :fewer_defaults => tie_breakers(binding.sources).2
+  }
+}
+
+// Here and below, `a` and `b` are signatures, and `a_fit` and `b_fit` are how one call fits them.
+// Says whether the rule at `at` is the first that separates the two, and prefers `a`.
+pub spec fn wins_by_rule<Wanted: Owned>(
+  a: Signature<Wanted>,
+  a_fit: Binding,
+  b: Signature<Wanted>,
+  b_fit: Binding,
+  rules: [TieRule],
+  at: Int,
+) -> Bool {
+  0 <= at < rules.size
+    and tie_cost(rules[at], a.priority, a_fit) < tie_cost(rules[at], b.priority, b_fit)
+    and every before in 0..at {
+      tie_cost(rules[before], a.priority, a_fit) == tie_cost(rules[before], b.priority, b_fit)
+    }
+}
+
+pub spec fn wins_tie<Wanted: Owned>(
+  a: Signature<Wanted>,
+  a_fit: Binding,
+  b: Signature<Wanted>,
+  b_fit: Binding,
+  rules: [TieRule],
+) -> Bool {
+  any at in 0..rules.size { wins_by_rule(a, a_fit, b, b_fit, rules, at) }
+}
+
+// Says whether `a` beats `b` when there's no subtype test.
+pub spec fn outranks<Wanted: Owned>(
+  a: Signature<Wanted>,
+  a_fit: Binding,
+  b: Signature<Wanted>,
+  b_fit: Binding,
+  rules: [TieRule],
+) -> Bool {
+  ranks_no_worse(a_fit, b_fit)
+    and (not ranks_no_worse(b_fit, a_fit) or wins_tie(a, a_fit, b, b_fit, rules))
+}
+
+// The same, for equal priorities and the usual tie rules.
 pub spec fn is_better(a: Binding, b: Binding) -> Bool {
   ranks_no_worse(a, b)
     and (not ranks_no_worse(b, a) or tie_breakers(a.sources) < tie_breakers(b.sources))

@@ -61,6 +61,7 @@ fn Kind.answers_to_name(self) -> Bool {
 pub type Signature<Wanted: Owned> {
   pub readonly name: Text,
   pub readonly parameters: List<Parameter<Wanted>>,
+  pub readonly priority: Int,
   by_name: Map<Text, Size>,
   other_names: Size?,  // The position of the named variadic parameter.
 }
@@ -95,14 +96,20 @@ BadSignature is Shown {
   }
 }
 
-// Parameters that can't be passed by name may share a name, such as "_".
-pub fn Signature.new(take name: Text, take parameters: List<Parameter<Wanted>>) -> Signature<Wanted>
-    fails BadSignature {
+// Parameters that can't be passed by name may share a name, such as "_". `priority` is for the tie
+// rule `:higher_priority`, so it never makes up for a worse fit.
+pub fn Signature.new(
+  take name: Text,
+  take parameters: List<Parameter<Wanted>>,
+  priority: Int = 0,
+) -> Signature<Wanted> fails BadSignature {
   spec declared = old parameters
   claim never panics
   claim terminates
   claim if succeeds {
-    result.name == old name and identical(result.parameters, declared)
+    result.name == old name
+      and identical(result.parameters, declared)
+      and result.priority == priority
   }
 
   claim succeeds == is_legal_up_to(declared, declared.size)
@@ -156,7 +163,7 @@ pub fn Signature.new(take name: Text, take parameters: List<Parameter<Wanted>>) 
     }
   }
 
-  Signature { name, parameters, by_name, other_names }
+  Signature { name, parameters, priority, by_name, other_names }
 }
 
 // `given` is the argument's type, or whatever else the ranking function needs to know about it.

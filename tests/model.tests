@@ -1,7 +1,7 @@
 // Compares the package with a slow, plain statement of its rules, which calls none of its logic.
 import overloads {
   Argument, BadSignature, Binding, Candidate, Kind, Misfit, Parameter, Resolution, Signature,
-  Source,
+  Source, TieRule,
 }
 import random
 
@@ -102,29 +102,44 @@ fn plain_bind(parameters: [Parameter<Int>], arguments: [Argument<Int>], table: R
 
 fn positions(count: Size) -> List<Size> { List.filled_by(count, at => Size(at)) }
 
-fn tie_breakers(parameters: [Parameter<Int>], binding: Binding) -> List<Int> {
+// Says whether a rule prefers `a` to `b`.
+fn Case.prefers(self, rule: TieRule, a: Candidate, b: Candidate) -> Bool {
+  (a_collected, a_variadics, a_defaults) =
+    tie_breakers(@signatures[a.signature].parameters, a.binding)
+  (b_collected, b_variadics, b_defaults) =
+    tie_breakers(@signatures[b.signature].parameters, b.binding)
+  match rule {
+    :higher_priority => @signatures[a.signature].priority > @signatures[b.signature].priority
+    :fewer_collected => a_collected < b_collected
+    :fewer_variadics => a_variadics < b_variadics
+    :fewer_defaults => a_defaults < b_defaults
+  }
+}
+
+fn tie_breakers(parameters: [Parameter<Int>], binding: Binding) -> (Int, Int, Int) {
   is_variadic = parameters.map(parameter => parameter.kind is :variadic | :named_variadic)
   collected = binding.targets.count(target => is_variadic[target])
   variadics = is_variadic.count(it_is => it_is)
-  [collected, variadics, (parameters.size - variadics) - (binding.targets.size - collected)]
+  (collected, variadics, (parameters.size - variadics) - (binding.targets.size - collected))
 }
 
-fn is_better(a: Candidate, b: Candidate, signatures: [Signature<Int>]) -> Bool {
+fn Case.deciding_rule(self, a: Candidate, b: Candidate) -> TieRule? {
+  rules: List<TieRule> =
+    @tie_rules else [:higher_priority, :fewer_collected, :fewer_variadics, :fewer_defaults]
+  rules.first_where(rule => @prefers(rule, a, b) or @prefers(rule, b, a))
+}
+
+fn Case.beats(self, a: Candidate, b: Candidate) -> Bool {
   places = positions(a.binding.ranks.size)
   if places.any(at => a.binding.ranks[at] > b.binding.ranks[at]) { return false }
   if places.any(at => a.binding.ranks[at] < b.binding.ranks[at]) { return true }
-  tie_breakers(signatures[a.signature].parameters, a.binding)
-    < tie_breakers(signatures[b.signature].parameters, b.binding)
+  @deciding_rule(a, b) is some(rule) and @prefers(rule, a, b)
 }
 
-fn plain_resolve(
-  signatures: [Signature<Int>],
-  arguments: [Argument<Int>],
-  table: Ranks,
-) -> Resolution {
+fn Case.plain_resolve(self) -> Resolution {
   var all = List<Candidate>(), misfits = List<Misfit>()
-  for at, signature in signatures {
-    binding = plain_bind(signature.parameters, arguments, table) catch misfit {
+  for at, signature in @signatures {
+    binding = plain_bind(signature.parameters, @arguments, @table) catch misfit {
       misfits.push(misfit)
       continue
     }
@@ -134,12 +149,12 @@ fn plain_resolve(
 
   if all.is_empty() { return :no_match(misfits) }
   for candidate in all {
-    if all.all(other => other == candidate or is_better(candidate, other, signatures)) {
+    if all.all(other => other == candidate or @beats(candidate, other)) {
       return :chosen(candidate)
     }
   }
 
-  :ambiguous(all.filter(candidate => not all.any(other => is_better(other, candidate, signatures))))
+  :ambiguous(all.filter(candidate => not all.any(other => @beats(other, candidate))))
 }
 
 // Every list of up to `size` of these items.
@@ -178,13 +193,18 @@ test "every small call binds to every small signature as the plain version does"
     signatures = [Signature.new("f", parameters)]
     for arguments in calls {
       expect overloads.resolve(signatures, arguments, (given, wanted) => table[given][wanted])
-        == plain_resolve(signatures, arguments, table)
+        == Case { signatures, arguments, table }.plain_resolve()
     }
   }
 }
 
 // Each signature has a name of its own.
-pub data Case { signatures: List<Signature<Int>>, arguments: List<Argument<Int>>, table: Ranks }
+pub data Case {
+  signatures: List<Signature<Int>>,
+  arguments: List<Argument<Int>>,
+  table: Ranks,
+  tie_rules: List<TieRule>? = none,
+}
 
 pub fn Case.new(edit rng: random.Rng) -> Case {
   names = ["a", "b", "c", "d"]
@@ -211,8 +231,37 @@ pub fn Case.new(edit rng: random.Rng) -> Case {
   Case { signatures, arguments, table }
 }
 
+// A case with priorities, and usually a list of tie rules. Most signatures fit and most ranks are
+// equal, so that those have something to decide.
+pub fn Case.with_ties(edit rng: random.Rng) -> Case {
+  var case = Case(edit rng)
+  priorities = [Int.min_value(), -1, 0, 0, 0, 0, 0, 1, Int.max_value()]
+  for edit signature in case.signatures {
+    var parameters = copy signature.parameters
+    for edit parameter in parameters {
+      if parameter.kind is :required(passing) and rng.below(3) > 0 {
+        parameter.kind = :defaulted(passing)
+      }
+    }
+
+    signature = Signature.new(signature.name, parameters, priorities[rng.below(priorities.size)])
+  }
+
+  case.table =
+    List.filled_by(type_count, _ => List.filled_by(type_count, _ => some(rng.below(6) / 5)))
+  if rng.below(4) > 0 {
+    case.tie_rules = List.filled_by(rng.below(6), _ => TieRule.all[rng.below(4)])
+  }
+
+  case
+}
+
+fn Case.rank(self, given: Int, wanted: Int) -> Int? { @table[given][wanted] }
+
 pub fn Case.resolve(self) -> Resolution {
-  overloads.resolve(@signatures, @arguments, (given, wanted) => @table[given][wanted])
+  rules = @tie_rules
+    else return overloads.resolve(@signatures, @arguments, (given, wanted) => @rank(given, wanted))
+  overloads.resolve(@signatures, @arguments, (given, wanted) => @rank(given, wanted), rules)
 }
 
 // The winner or the tied rivals, by name and with their bindings.
@@ -229,7 +278,7 @@ fn Case.best(self) -> List<(Text, Binding)> {
 test "random calls resolve as the plain version does" (seed: u64) {
   var rng = random.new(seed)
   case = Case(edit rng)
-  expect case.resolve() == plain_resolve(case.signatures, case.arguments, case.table)
+  expect case.resolve() == case.plain_resolve()
 }
 
 test "shuffling the signatures changes neither the winner nor the rivals" (seed: u64) {
@@ -243,4 +292,20 @@ test "random cases reach each outcome often" {
   var rng = random.new(1)
   sizes = List.filled_by(1000, _ => min(Case(edit rng).best().size, 2))
   expect [0, 1, 2].all(outcome => sizes.count(size => size == outcome) >= 80)
+}
+
+fn expect_plain_in_any_order(take case: Case, edit rng: random.Rng) {
+  expect case.resolve() == case.plain_resolve()
+  before = case.best()
+  rng.shuffle(edit case.signatures)
+  expect case.best() == before
+}
+
+test "calls with priorities and tie rules resolve as the plain version does, in any order" (
+  seed: u64,
+) {
+  var rng = random.new(seed)
+  for _ in 0..20 {
+    expect_plain_in_any_order(Case.with_ties(edit rng), edit rng)
+  }
 }
