@@ -6,7 +6,7 @@
 
 pub module
 
-part signatures, binding, choice, ties, wording, escaping, rules
+part signatures, binding, choice, ties, comparison, wording, escaping, rules
 
 // A signature that the call fits, by its position, and how the call fits it.
 pub data Candidate { signature: Size, binding: Binding }

@@ -263,6 +263,131 @@ pub spec fn is_better(a: Binding, b: Binding) -> Bool {
     and (not ranks_no_worse(b, a) or tie_breakers(a.sources) < tie_breakers(b.sources))
 }
 
+// Says whether a binding's positions are in range for a signature.
+pub spec fn is_fit_of<Wanted: Owned>(signature: Signature<Wanted>, fit: Binding) -> Bool {
+  fit.targets.size == fit.ranks.size
+    and collects_no_extra(fit.sources, fit.targets)
+    and every target in fit.targets { target < signature.parameters.size }
+}
+
+// Says whether `a` is level with `b`, or better, on the argument at `at`. If that holds neither way
+// round, they're unrelated there.
+pub spec fn is_as_good_on<Wanted: Owned, E>(
+  a: Signature<Wanted>,
+  a_fit: Binding,
+  b: Signature<Wanted>,
+  b_fit: Binding,
+  is_as_narrow: fn(Wanted, Wanted) -> Bool fails E,
+  at: Int,
+) -> Bool {
+  0
+      <= at
+      < min(min(a_fit.ranks.size, a_fit.targets.size), min(b_fit.ranks.size, b_fit.targets.size))
+    and a_fit.targets[at] < a.parameters.size
+    and b_fit.targets[at] < b.parameters.size
+    and if a_fit.ranks[at] == b_fit.ranks[at] {
+      is_as_narrow(
+        a.parameters[a_fit.targets[at]].wants,
+        b.parameters[b_fit.targets[at]].wants,
+      ) returns true
+    } else {
+      a_fit.ranks[at] < b_fit.ranks[at]
+    }
+}
+
+// Says whether `a` is level or better on each of the first `count` arguments.
+pub spec fn is_as_good_up_to<Wanted: Owned, E>(
+  a: Signature<Wanted>,
+  a_fit: Binding,
+  b: Signature<Wanted>,
+  b_fit: Binding,
+  is_as_narrow: fn(Wanted, Wanted) -> Bool fails E,
+  count: Int,
+) -> Bool {
+  every at in 0..count { is_as_good_on(a, a_fit, b, b_fit, is_as_narrow, at) }
+}
+
+// Says whether `a` is level or better on every argument, and is better on one or wins the tie.
+pub spec fn beats<Wanted: Owned, E>(
+  a: Signature<Wanted>,
+  a_fit: Binding,
+  b: Signature<Wanted>,
+  b_fit: Binding,
+  is_as_narrow: fn(Wanted, Wanted) -> Bool fails E,
+  rules: [TieRule],
+) -> Bool {
+  a_fit.ranks.size == b_fit.ranks.size
+    and is_as_good_up_to(a, a_fit, b, b_fit, is_as_narrow, a_fit.ranks.size)
+    and (not is_as_good_up_to(b, b_fit, a, a_fit, is_as_narrow, a_fit.ranks.size)
+      or wins_tie(a, a_fit, b, b_fit, rules))
+}
+
+// Says whether the two are unrelated on none of the first `count` arguments.
+pub spec fn is_related_up_to<Wanted: Owned, E>(
+  a: Signature<Wanted>,
+  a_fit: Binding,
+  b: Signature<Wanted>,
+  b_fit: Binding,
+  is_as_narrow: fn(Wanted, Wanted) -> Bool fails E,
+  count: Int,
+) -> Bool {
+  every at in 0..count {
+    is_as_good_on(a, a_fit, b, b_fit, is_as_narrow, at)
+      or is_as_good_on(b, b_fit, a, a_fit, is_as_narrow, at)
+  }
+}
+
+// Says whether `a` is better on the argument at `at`, and `b` is level or better on all before it.
+pub spec fn is_first_gain<Wanted: Owned, E>(
+  a: Signature<Wanted>,
+  a_fit: Binding,
+  b: Signature<Wanted>,
+  b_fit: Binding,
+  is_as_narrow: fn(Wanted, Wanted) -> Bool fails E,
+  at: Int,
+) -> Bool {
+  is_as_good_on(a, a_fit, b, b_fit, is_as_narrow, at)
+    and not is_as_good_on(b, b_fit, a, a_fit, is_as_narrow, at)
+    and is_as_good_up_to(b, b_fit, a, a_fit, is_as_narrow, at)
+}
+
+// Says whether `answer` is how `a`, the first, compares with `b`, the second.
+pub spec fn is_answer<Wanted: Owned, E>(
+  answer: Comparison,
+  a: Signature<Wanted>,
+  a_fit: Binding,
+  b: Signature<Wanted>,
+  b_fit: Binding,
+  is_as_narrow: fn(Wanted, Wanted) -> Bool fails E,
+  rules: [TieRule],
+) -> Bool {
+  count = a_fit.ranks.size
+  a_is_as_good = is_as_good_up_to(a, a_fit, b, b_fit, is_as_narrow, count)
+  b_is_as_good = is_as_good_up_to(b, b_fit, a, a_fit, is_as_narrow, count)
+  match answer {
+    :unrelated(at) => at < count
+      and is_related_up_to(a, a_fit, b, b_fit, is_as_narrow, at)
+      and not is_as_good_on(a, a_fit, b, b_fit, is_as_narrow, at)
+      and not is_as_good_on(b, b_fit, a, a_fit, is_as_narrow, at)
+    :both_ways(for_a, for_b) => is_related_up_to(a, a_fit, b, b_fit, is_as_narrow, count)
+      and is_first_gain(a, a_fit, b, b_fit, is_as_narrow, for_a)
+      and is_first_gain(b, b_fit, a, a_fit, is_as_narrow, for_b)
+    :wins_on_argument(:first, at) =>
+      a_is_as_good and is_first_gain(a, a_fit, b, b_fit, is_as_narrow, at)
+    :wins_on_argument(:second, at) =>
+      b_is_as_good and is_first_gain(b, b_fit, a, a_fit, is_as_narrow, at)
+    :wins_by_rule(:first, rule) => a_is_as_good and b_is_as_good and any at, listed in rules {
+      listed == rule and wins_by_rule(a, a_fit, b, b_fit, rules, at)
+    }
+    :wins_by_rule(:second, rule) => a_is_as_good and b_is_as_good and any at, listed in rules {
+      listed == rule and wins_by_rule(b, b_fit, a, a_fit, rules, at)
+    }
+    :tied => a_is_as_good and b_is_as_good and every rule in rules {
+      tie_cost(rule, a.priority, a_fit) == tie_cost(rule, b.priority, b_fit)
+    }
+  }
+}
+
 // Says whether the candidates are for different signatures, in the order that those were given.
 pub spec fn is_in_order(candidates: [Candidate]) -> Bool {
   every later in 0..candidates.size {

@@ -18,6 +18,11 @@ pub fn f(wants: Str, priority: Int = 0) -> Signature<Text> {
   Signature.new("f", [required<Text>("a", wants)], priority)
 }
 
+// `g(a: a, b: b)`
+pub fn g(a: Str, b: Str) -> Signature<Text> {
+  Signature.new("g", [required<Text>("a", a), required<Text>("b", b)])
+}
+
 // `h(a: String, second)`
 pub fn h(second: Parameter<Text>, priority: Int = 0) -> Signature<Text> {
   Signature.new("h", [required<Text>("a", "String"), second], priority)

@@ -1,7 +1,7 @@
 // Compares the package with a slow, plain statement of its rules, which calls none of its logic.
 import overloads {
-  Argument, BadSignature, Binding, Candidate, Kind, Misfit, Parameter, Resolution, Signature,
-  Source, TieRule,
+  Argument, BadSignature, Binding, Candidate, Comparison, Kind, Misfit, Parameter, Resolution,
+  Signature, Source, TieRule,
 }
 import random
 
@@ -129,11 +129,44 @@ fn Case.deciding_rule(self, a: Candidate, b: Candidate) -> TieRule? {
   rules.first_where(rule => @prefers(rule, a, b) or @prefers(rule, b, a))
 }
 
+// How one candidate stands against another, on one argument.
+type Standing = better | worse | level | unrelated
+
+fn Case.standings(self, a: Candidate, b: Candidate) -> List<Standing> {
+  positions(@arguments.size).map(at => {
+    if a.binding.ranks[at] < b.binding.ranks[at] { return Standing.better }
+    if a.binding.ranks[at] > b.binding.ranks[at] { return :worse }
+    answers = @narrowness else return :level
+    x = @signatures[a.signature].parameters[a.binding.targets[at]].wants
+    y = @signatures[b.signature].parameters[b.binding.targets[at]].wants
+    if answers[x][y] and answers[y][x] { return :level }
+    if answers[x][y] { :better } else if answers[y][x] { :worse } else { :unrelated }
+  })
+}
+
 fn Case.beats(self, a: Candidate, b: Candidate) -> Bool {
-  places = positions(a.binding.ranks.size)
-  if places.any(at => a.binding.ranks[at] > b.binding.ranks[at]) { return false }
-  if places.any(at => a.binding.ranks[at] < b.binding.ranks[at]) { return true }
-  @deciding_rule(a, b) is some(rule) and @prefers(rule, a, b)
+  standings = @standings(a, b)
+  if standings.has(:worse) or standings.has(:unrelated) { return false }
+  standings.has(:better) or (@deciding_rule(a, b) is some(rule) and @prefers(rule, a, b))
+}
+
+fn Case.candidate(self, at: Size) -> Candidate? {
+  binding = plain_bind(@signatures[at].parameters, @arguments, @table) catch _ { return none }
+  Candidate { signature: at, binding }
+}
+
+fn Case.plain_compare(self, first: Size, second: Size) -> Comparison? {
+  a = try @candidate(first)
+  b = try @candidate(second)
+  standings = @standings(a, b)
+  if standings.find(:unrelated) is some(at) { return :unrelated(at) }
+  gain = standings.find(:better)
+  loss = standings.find(:worse)
+  if gain is some(for_a) and loss is some(for_b) { return :both_ways(for_a, for_b) }
+  if gain is some(at) { return :wins_on_argument(:first, at) }
+  if loss is some(at) { return :wins_on_argument(:second, at) }
+  rule = @deciding_rule(a, b) else return :tied
+  :wins_by_rule(if @prefers(rule, a, b) { :first } else { :second }, rule)
 }
 
 fn Case.plain_resolve(self) -> Resolution {
@@ -204,6 +237,7 @@ pub data Case {
   arguments: List<Argument<Int>>,
   table: Ranks,
   tie_rules: List<TieRule>? = none,
+  narrowness: List<List<Bool>>? = none,  // The subtype test's answers, if there's a test.
 }
 
 pub fn Case.new(edit rng: random.Rng) -> Case {
@@ -231,19 +265,30 @@ pub fn Case.new(edit rng: random.Rng) -> Case {
   Case { signatures, arguments, table }
 }
 
+// Parameters that most calls fit.
+fn roomy_parameters(edit rng: random.Rng) -> List<Parameter<Int>> {
+  var names = ["a", "b", "c", "d"]
+  rng.shuffle(edit names)
+  var parameters =
+    names[rng.below(3)..].map(name => overloads.defaulted(name, rng.below(type_count)))
+  if rng.below(2) == 0 {
+    parameters.push(overloads.variadic("rest", rng.below(type_count)))
+  }
+
+  if rng.below(3) == 0 {
+    parameters.push(overloads.named_variadic("options", rng.below(type_count)))
+  }
+
+  parameters
+}
+
 // A case with priorities, and usually a list of tie rules. Most signatures fit and most ranks are
 // equal, so that those have something to decide.
 pub fn Case.with_ties(edit rng: random.Rng) -> Case {
   var case = Case(edit rng)
   priorities = [Int.min_value(), -1, 0, 0, 0, 0, 0, 1, Int.max_value()]
   for edit signature in case.signatures {
-    var parameters = copy signature.parameters
-    for edit parameter in parameters {
-      if parameter.kind is :required(passing) and rng.below(3) > 0 {
-        parameter.kind = :defaulted(passing)
-      }
-    }
-
+    parameters = if rng.below(4) == 0 { signature.parameters } else { roomy_parameters(edit rng) }
     signature = Signature.new(signature.name, parameters, priorities[rng.below(priorities.size)])
   }
 
@@ -256,12 +301,39 @@ pub fn Case.with_ties(edit rng: random.Rng) -> Case {
   case
 }
 
+// The same with a subtype test. Its answers are drawn one by one, so it needn't chain, or even say
+// yes for equal types.
+pub fn Case.with_subtypes(edit rng: random.Rng) -> Case {
+  var case = Case.with_ties(edit rng)
+  case.narrowness = List.filled_by(
+    type_count,
+    a => List.filled_by(type_count, b => rng.below(10) < if a == b { 9 } else { 6 }),
+  )
+  case
+}
+
 fn Case.rank(self, given: Int, wanted: Int) -> Int? { @table[given][wanted] }
 
 pub fn Case.resolve(self) -> Resolution {
   rules = @tie_rules
     else return overloads.resolve(@signatures, @arguments, (given, wanted) => @rank(given, wanted))
   overloads.resolve(@signatures, @arguments, (given, wanted) => @rank(given, wanted), rules)
+}
+
+fn Case.is_as_narrow(self, a: Int, b: Int) -> Bool {
+  answers = @narrowness else return true
+  answers[a][b]
+}
+
+pub fn Case.compare(self, first: Size, second: Size) -> Comparison? {
+  overloads.compare(
+    @signatures[first],
+    @signatures[second],
+    @arguments,
+    (given, wanted) => @rank(given, wanted),
+    (a, b) => @is_as_narrow(a, b),
+    @tie_rules else overloads.usual_tie_rules,
+  )
 }
 
 // The winner or the tied rivals, by name and with their bindings.
@@ -307,5 +379,39 @@ test "calls with priorities and tie rules resolve as the plain version does, in 
   var rng = random.new(seed)
   for _ in 0..20 {
     expect_plain_in_any_order(Case.with_ties(edit rng), edit rng)
+  }
+}
+
+test "any two signatures compare as the plain version does" (seed: u64, has_test: Bool) {
+  var rng = random.new(seed)
+  case = if has_test { Case.with_subtypes(edit rng) } else { Case.with_ties(edit rng) }
+  for first in 0..case.signatures.size {
+    for second in 0..case.signatures.size {
+      answer = case.compare(first, second)
+      expect answer == case.plain_compare(first, second)
+      if case.candidate(first) is some(a) and case.candidate(second) is some(b) {
+        expect (answer?.winner() == :first) == case.beats(a, b)
+        expect (answer?.winner() == :second) == case.beats(b, a)
+      }
+    }
+  }
+}
+
+test "random cases reach each kind of answer often, and not just on the first argument" {
+  var rng = random.new(1), answers = List<Comparison?>()
+  for _ in 0..1000 {
+    case = Case.with_subtypes(edit rng)
+    for second in 1..case.signatures.size { answers.push(case.compare(0, second)) }
+  }
+
+  wanted: List<Comparison> = [
+    :unrelated(1),
+    :both_ways(0, 1),
+    :both_ways(1, 0),
+    :wins_on_argument(:second, 1),
+    :tied,
+  ]
+  for kind in wanted + TieRule.all.map(rule => Comparison.wins_by_rule(:first, rule)) {
+    expect answers.count(answer => answer == kind) >= 5
   }
 }
