@@ -6,14 +6,14 @@
 
 pub module
 
-part signatures, binding, choice, ties, comparison, wording, escaping, rules
+part signatures, binding, choice, ties, comparison, subtypes, wording, escaping, rules
 
 // A signature that the call fits, by its position, and how the call fits it.
 pub data Candidate { signature: Size, binding: Binding }
 
 pub type Resolution =
   | chosen(Candidate)           // It beats every other candidate.
-  | ambiguous(List<Candidate>)  // The two or more that nothing beats, in the signatures' order.
+  | ambiguous(List<Candidate>)  // The two or more rivals, in the signatures' order.
   | no_match(List<Misfit>)      // For each signature, why the call doesn't fit it.
 
 // Picks the signature that a call means. `rank` says how good the conversion from an argument to a
@@ -79,12 +79,37 @@ pub fn resolve<Given: Owned, Wanted: Owned, E>(
     }
   }
 
+  (candidates, misfits) = bind_each(signatures, arguments, rank)
+  resolution_of(unbeaten(candidates, signatures, tie_rules), misfits)
+}
+
+// Resolves a call in which the narrowest overload wins. Where two candidates' ranks are equal on an
+// argument, `is_as_narrow` is asked, both ways round, whether one's parameter type is at least as
+// narrow as the other's. It has to give the same answer whenever it's asked about the same pair,
+// but it needn't chain. If it fails, so does this call. Every two candidates are compared.
+pub fn resolve_with_subtypes<Given: Owned, Wanted: Owned, E>(
+  signatures: [Signature<Wanted>],
+  arguments: [Argument<Given>],
+  rank: fn(Given, Wanted) -> Int? fails E,
+  is_as_narrow: fn(Wanted, Wanted) -> Bool fails E,
+  tie_rules: [TieRule] = usual_tie_rules,
+) -> Resolution fails E {
+  (candidates, misfits) = bind_each(signatures, arguments, rank)
+  resolution_of(rivals_among(candidates, signatures, is_as_narrow, tie_rules), misfits)
+}
+
+// Returns the signatures that the call fits, and the reasons of those that it doesn't.
+fn bind_each<Given: Owned, Wanted: Owned, E>(
+  signatures: [Signature<Wanted>],
+  arguments: [Argument<Given>],
+  rank: fn(Given, Wanted) -> Int? fails E,
+) -> (List<Candidate>, List<Misfit>) fails E {
   var candidates = List<Candidate>(), misfits = List<Misfit>()
   for at, signature in signatures {
     invariant every candidate in candidates {
       candidate.signature < at
         and candidate.binding.ranks.size == arguments.size
-        and collects_no_extra(candidate.binding.sources, candidate.binding.targets)
+        and is_fit_of(signatures[candidate.signature], candidate.binding)
         and bind(signatures[candidate.signature], arguments, rank) == :fits(candidate.binding)
     }
 
@@ -112,7 +137,10 @@ pub fn resolve<Given: Owned, Wanted: Owned, E>(
     }
   }
 
-  var best = unbeaten(candidates, signatures, tie_rules)
+  (candidates, misfits)
+}
+
+fn resolution_of(take best: List<Candidate>, take misfits: List<Misfit>) -> Resolution {
   match best.size {
     0 => :no_match(misfits)
     1 => :chosen(best.remove(0))

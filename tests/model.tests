@@ -187,7 +187,12 @@ fn Case.plain_resolve(self) -> Resolution {
     }
   }
 
-  :ambiguous(all.filter(candidate => not all.any(other => @beats(other, candidate))))
+  unbeaten = all.filter(candidate => not all.any(other => @beats(other, candidate)))
+  :ambiguous(
+    all.filter(
+      candidate => unbeaten.has(candidate) or not unbeaten.any(other => @beats(other, candidate))
+    )
+  )
 }
 
 // Every list of up to `size` of these items.
@@ -315,6 +320,16 @@ pub fn Case.with_subtypes(edit rng: random.Rng) -> Case {
 fn Case.rank(self, given: Int, wanted: Int) -> Int? { @table[given][wanted] }
 
 pub fn Case.resolve(self) -> Resolution {
+  if @narrowness is not none {
+    return overloads.resolve_with_subtypes(
+      @signatures,
+      @arguments,
+      (given, wanted) => @rank(given, wanted),
+      (a, b) => @is_as_narrow(a, b),
+      @tie_rules else overloads.usual_tie_rules,
+    )
+  }
+
   rules = @tie_rules
     else return overloads.resolve(@signatures, @arguments, (given, wanted) => @rank(given, wanted))
   overloads.resolve(@signatures, @arguments, (given, wanted) => @rank(given, wanted), rules)
@@ -380,6 +395,33 @@ test "calls with priorities and tie rules resolve as the plain version does, in 
   for _ in 0..20 {
     expect_plain_in_any_order(Case.with_ties(edit rng), edit rng)
   }
+}
+
+test "so do calls with any subtype test" (seed: u64) {
+  var rng = random.new(seed)
+  for _ in 0..20 {
+    expect_plain_in_any_order(Case.with_subtypes(edit rng), edit rng)
+  }
+}
+
+test "and a fixed sample, in which some rivals are beaten, and sometimes all" {
+  var rng = random.new(1), some_beaten = 0, all_beaten = 0
+  for _ in 0..5000 {
+    case = Case.with_subtypes(edit rng)
+    expect_plain_in_any_order(case, edit rng)
+    :ambiguous(rivals) = case.resolve() else continue
+    beaten = rivals.count(rival => rivals.any(other => case.beats(other, rival)))
+    if beaten == rivals.size { all_beaten += 1 } else if beaten > 0 { some_beaten += 1 }
+  }
+
+  expect some_beaten >= 10 and all_beaten >= 10
+}
+
+test "a subtype test that always says yes changes nothing" (seed: u64) {
+  var rng = random.new(seed)
+  case = Case.with_ties(edit rng)
+  always_yes = List.filled(type_count, List.filled(type_count, true))
+  expect Case { ..case, narrowness: always_yes }.resolve() == case.resolve()
 }
 
 test "any two signatures compare as the plain version does" (seed: u64, has_test: Bool) {
