@@ -67,6 +67,39 @@ pub fn Misfit.explain<Given: Owned + Shown, Wanted: Owned + Shown>(
   })
 }
 
+// Words an answer of `compare`. It has to be given the signatures that were compared, in the same
+// order, and the same arguments.
+pub fn Comparison.explain<Given: Owned + Shown, Wanted: Owned + Shown>(
+  self,
+  first: Signature<Wanted>,
+  second: Signature<Wanted>,
+  arguments: [Argument<Given>],
+) -> Text {
+  claim controls_in(result).is_empty()
+
+  a = first.describe()
+  b = second.describe()
+  escaped(match self {
+    :unrelated(at) => "{a} and {b} are unrelated on {mention(arguments, at)}"
+    :both_ways(for_a, for_b) if for_a < for_b =>
+      "{mention(arguments, for_a)} favors {a}, but {mention(arguments, for_b)} favors {b}"
+    :both_ways(for_a, for_b) =>
+      "{mention(arguments, for_b)} favors {b}, but {mention(arguments, for_a)} favors {a}"
+    :wins_on_argument(:first, at) => "{a} beats {b} on {mention(arguments, at)}"
+    :wins_on_argument(:second, at) => "{b} beats {a} on {mention(arguments, at)}"
+    :wins_by_rule(:first, rule) => "{a} beats {b} by {rule_text(rule)}"
+    :wins_by_rule(:second, rule) => "{b} beats {a} by {rule_text(rule)}"
+    :tied => "{a} and {b} are tied"
+  })
+}
+
+table rule_text(rule: TieRule) -> Str {
+  :higher_priority => "priority"
+  :fewer_collected => "collecting fewer arguments"
+  :fewer_variadics => "having fewer variadic parameters"
+  :fewer_defaults  => "using fewer defaults"
+}
+
 // Writes a signature as in `f(a: int, b?: int, *rest: int, named c: int, **options: text)`.
 pub fn Signature.describe<Wanted: Owned + Shown>(self) -> Text {
   claim controls_in(result).is_empty()

@@ -1,5 +1,7 @@
 // Asks why one signature beats another, or why neither does.
-import overloads { Signature, compare, defaulted, named, variadic }
+import overloads {
+  Argument, Signature, TieRule, compare, defaulted, named, usual_tie_rules, variadic,
+}
 import ./java { call, f, g, h, is_under, rank }
 
 test "the narrower type wins on its argument, variadic or not" {
@@ -73,4 +75,60 @@ test "the ranking function can fail with a type of its own" {
     (_, _) => fail NoRank {},
     always_fails,
   ) fails NoRank {}
+}
+
+fn why(
+  first: Signature<Text>,
+  second: Signature<Text>,
+  arguments: [Argument<Text>],
+  tie_rules: [TieRule] = usual_tie_rules,
+) -> Text {
+  answer =
+    compare(first, second, arguments, rank, is_under, tie_rules) else panic("both should fit")
+  answer.explain(first, second, arguments)
+}
+
+test "the words begin with the winner, in whichever order they're asked for" {
+  wide = f("CharSequence")
+  narrow = Signature.new("f", [variadic<Text>("a", "String")])
+  (first, second) = each((wide, narrow), (narrow, wide))
+  expect why(first, second, call(["String"]))
+    == "f(*a: String) beats f(a: CharSequence) on argument 1 (String)"
+}
+
+test "unrelated signatures are named in the order that they're asked about" {
+  expect why(f("String"), f("List"), call(["null"]))
+    == "f(a: String) and f(a: List) are unrelated on argument 1 (null)"
+  expect why(f("List"), f("String"), call(["null"]))
+    == "f(a: List) and f(a: String) are unrelated on argument 1 (null)"
+  expect why(g("String", "CharSequence"), g("Object", "Comparable"), call(["String", "String"]))
+    == "g(a: String, b: CharSequence) and g(a: Object, b: Comparable) are unrelated on argument 2 (String)"
+}
+
+test "words for pulling both ways begin with the leftmost argument" {
+  (a, b) = each(("String", "Object"), ("Object", "String"))
+  expect why(g(a, b), g(b, a), [named<Text>("b", "String"), named<Text>("a", "String")])
+    == "argument 1 (b: String) favors g(a: Object, b: String), but argument 2 (a: String) favors g(a: String, b: Object)"
+}
+
+test "each tie rule has its words" {
+  optional = defaulted<Text>("b", "String")
+  rest = h(variadic<Text>("rest", "String"))
+  one = call(["String"])
+  first = "h(a: String, b?: String)"
+  second = "h(a: String, *rest: String)"
+  expect why(h(optional), rest, one) == "{first} beats {second} by having fewer variadic parameters"
+  expect why(h(optional, priority: -1), rest, one) == "{second} beats {first} by priority"
+  expect why(h(optional, priority: 9), rest, one, [:fewer_defaults, :fewer_variadics])
+    == "{second} beats {first} by using fewer defaults"
+  expect why(h(optional), rest, one, []) == "{first} and {second} are tied"
+  expect why(h(optional), rest, call(["String", "String"]))
+    == "{first} beats {second} by collecting fewer arguments"
+}
+
+test "the words stay on one line" {
+  narrow = Signature.new("f\ng", [variadic<Text>("a", "String")])
+  wide = Signature.new("f\ng", [variadic<Text>("a", "Object")])
+  expect compare(narrow, wide, call([]), rank, always_fails) == :tied
+  expect why(narrow, wide, call([])) == `f\ng(*a: String) and f\ng(*a: Object) are tied`
 }

@@ -1,5 +1,5 @@
 // Compares explanations with a plain version of their wording, which calls none of wording.stet.
-import overloads { Argument, BadSignature, Misfit, Parameter, Resolution, Signature }
+import overloads { Argument, BadSignature, Comparison, Misfit, Parameter, Resolution, Signature }
 import random
 import ./model { Case }
 
@@ -89,6 +89,29 @@ fn plain_lines<T: Owned + Shown>(
   }
 }
 
+fn plain_why<T: Owned + Shown>(
+  answer: Comparison,
+  pair: [Signature<T>],
+  arguments: [Argument<T>],
+) -> Text {
+  names = pair.map(signature => plain_signature(signature))
+  texts = plain_arguments(arguments)
+  mentions = List.filled_by(texts.size, at => "argument {at + 1} ({texts[at]})")
+  contest = (if answer.winner() == :second { names.reversed() } else { names }).join(" beats ")
+  match answer {
+    :unrelated(at) => "{names.join(" and ")} are unrelated on {mentions[at]}"
+    :both_ways(x, y) => [(x, 0), (y, 1)].sorted()
+      .map(((at, side)) => "{mentions[at]} favors {names[side]}")
+      .join(", but ")
+    :wins_on_argument(_, at) => "{contest} on {mentions[at]}"
+    :wins_by_rule(_, :higher_priority) => "{contest} by priority"
+    :wins_by_rule(_, :fewer_collected) => "{contest} by collecting fewer arguments"
+    :wins_by_rule(_, :fewer_variadics) => "{contest} by having fewer variadic parameters"
+    :wins_by_rule(_, :fewer_defaults) => "{contest} by using fewer defaults"
+    :tied => "{names.join(" and ")} are tied"
+  }
+}
+
 fn expect_plain_wording(case: Case) {
   resolution = case.resolve()
   expect resolution.explain(case.signatures, case.arguments)
@@ -100,8 +123,8 @@ test "random calls are explained as the plain version does" (seed: u64) {
   expect_plain_wording(Case(edit rng))
 }
 
-// Puts `odd` into every name and type. That mustn't change the result, or how many lines it takes.
-fn expect_plain_wording_with(case: Case, odd: Str) {
+// Puts `odd` into every name and type.
+fn with_odd_text(case: Case, odd: Str) -> (List<Signature<Text>>, List<Argument<Text>>) {
   signatures = case.signatures.map(
     signature => Signature.new(
       odd + signature.name,
@@ -118,6 +141,12 @@ fn expect_plain_wording_with(case: Case, odd: Str) {
     given: "{argument.given}{odd}",
   })
 
+  (signatures, arguments)
+}
+
+// That mustn't change the result, or how many lines it takes.
+fn expect_plain_wording_with(case: Case, odd: Str) {
+  (signatures, arguments) = with_odd_text(case, odd)
   resolution = overloads.resolve(
     signatures,
     arguments,
@@ -145,6 +174,20 @@ test "and a fixed sample, with each kind of character that's escaped" {
   odd = each("\n", "\r\n", "\u{1b}[2J\t", "é\u{85}\\n\u{2029}😀")
   var rng = random.new(1)
   for _ in 0..200 { expect_plain_wording_with(Case(edit rng), odd) }
+}
+
+test "comparisons are worded as the plain version does, with any text in them" (
+  seed: u64,
+  odd: Text,
+) {
+  var rng = random.new(seed)
+  case = Case.with_subtypes(edit rng)
+  (signatures, arguments) = with_odd_text(case, each(odd, "\n\u{1b}\\n\u{2028}"))
+  for at in 1..signatures.size {
+    answer = case.compare(at - 1, at) else continue
+    expect answer.explain(signatures[at - 1], signatures[at], arguments)
+      == plain_why(answer, signatures[at - 1..=at], arguments)
+  }
 }
 
 test "a refusal's name is written as the plain version does" (name: Text) {
