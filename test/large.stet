@@ -41,6 +41,61 @@ fn many_signatures() {
   if not (same is :ambiguous(twins) and twins.size == 5000) { panic("all should be tied") }
 }
 
+// A lower type is narrower, and every rank is 0.
+fn timed_with_subtypes(
+  title: Str,
+  signatures: [Signature<Int>],
+  arguments: [Argument<Int>],
+) -> Resolution {
+  start = Clock.monotonic()
+  resolution = overloads.resolve_with_subtypes(signatures, arguments, (_, _) => 0, (a, b) => a <= b)
+  check_time(title, start)
+  resolution
+}
+
+fn many_preferences() {
+  two = [positional(0), positional(0)]
+  rising = List.filled_by(200_000, n => Signature.new("f", [variadic("rest", 0)], priority: n))
+  by_priority = timed("200,000 signatures, each with a higher priority", rising, two)
+  if not (by_priority is :chosen(top) and top.signature == 199_999) { panic("the last should win") }
+
+  chain = timed_with_subtypes(
+    "5,000 signatures, each narrower than the last",
+    List.filled_by(5000, n => pair(-n, 0)),
+    two,
+  )
+  if not (chain is :chosen(winner) and winner.signature == 4999) { panic("the last should win") }
+
+  // Each of the first 2,500 is beaten by just one of the rest.
+  pairs = List.filled_by(2500, n => pair(2 * n + 1, -2 * n))
+    + List.filled_by(2500, n => pair(2 * n, -2 * n))
+  crossed = timed_with_subtypes("2,500 rivals that each beat one other", pairs, two)
+  if not (crossed is :ambiguous(rivals) and rivals.size == 2500 and rivals[0].signature == 2500) {
+    panic("the second half should be the rivals")
+  }
+}
+
+fn late_difference() {
+  count = 200_000
+  wide = Signature.new("f", List.filled_by(count, n => required("p{n}", Int(n == count - 1))))
+  rest = Signature.new("f", [variadic("rest", 0)])
+  arguments = List.filled(count, positional(0))
+  resolution =
+    timed_with_subtypes("200,000 arguments, narrower on the last", [wide, rest], arguments)
+  if not (resolution is :chosen(winner) and winner.signature == 1) {
+    panic("the variadic should win")
+  }
+
+  start = Clock.monotonic()
+  answer = overloads.compare(wide, rest, arguments, (_, _) => 0, (a, b) => a <= b)
+    else panic("both should fit")
+  text = answer.explain(wide, rest, arguments)
+  check_time("asking why", start)
+  if text != "f(*rest: 0) beats {wide.describe()} on argument 200000 (0)" {
+    panic("the last should be named")
+  }
+}
+
 fn many_arguments() {
   count = 200_000
   wide = Signature.new("f", List.filled_by(count, n => required("p{n}", n)))
@@ -111,6 +166,8 @@ fn late_refusal() {
 
 fn main() {
   many_signatures()
+  many_preferences()
+  late_difference()
   many_arguments()
   many_reasons()
   long_names()
