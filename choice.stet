@@ -151,3 +151,14 @@ proof fn still_beaten<Wanted: Owned>(
 
   claim has_or_beats(after, other, signatures, rules)
 }
+
+proof fn never_outranks_both_ways<Wanted: Owned>(
+  a: Signature<Wanted>,
+  a_fit: Binding,
+  b: Signature<Wanted>,
+  b_fit: Binding,
+  rules: [TieRule],
+) {
+  about outranks(a, a_fit, b, b_fit, rules), outranks(b, b_fit, a, a_fit, rules)
+  claim not (outranks(a, a_fit, b, b_fit, rules) and outranks(b, b_fit, a, a_fit, rules))
+}

@@ -85,6 +85,19 @@ fn compare_fits<Wanted: Owned, E>(
 
   var favors_a: Size? = none, favors_b: Size? = none
   for at, a_rank in a_fit.ranks {
+    invariant is_related_up_to(a, a_fit, b, b_fit, is_as_narrow, at)
+    invariant if favors_a is some(gain) {
+      gain < at and is_first_gain(a, a_fit, b, b_fit, is_as_narrow, gain)
+    } else {
+      is_as_good_up_to(b, b_fit, a, a_fit, is_as_narrow, at)
+    }
+
+    invariant if favors_b is some(gain) {
+      gain < at and is_first_gain(b, b_fit, a, a_fit, is_as_narrow, gain)
+    } else {
+      is_as_good_up_to(a, a_fit, b, b_fit, is_as_narrow, at)
+    }
+
     b_rank = b_fit.ranks[at]
     a_wants = a.parameters[a_fit.targets[at]].wants
     b_wants = b.parameters[b_fit.targets[at]].wants

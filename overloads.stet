@@ -40,6 +40,19 @@ pub fn resolve<Given: Owned, Wanted: Owned, E>(
       }
   }
 
+  // If one beats all the others, it's the winner.
+  claim every at, signature in signatures {
+    if succeeds
+        and bind(signature, arguments, rank) is :fits(fit)
+        and every place, other in signatures {
+          if place != at and bind(other, arguments, rank) is :fits(binding) {
+            outranks(signature, fit, other, binding, tie_rules)
+          }
+        } {
+      result is :chosen(winner) and winner.signature == at
+    }
+  }
+
   // There are two or more rivals. Each fits, and no signature beats it.
   claim if succeeds and result is :ambiguous(rivals) {
     rivals.size >= 2 and is_in_order(rivals) and every rival in rivals {
@@ -94,8 +107,164 @@ pub fn resolve_with_subtypes<Given: Owned, Wanted: Owned, E>(
   is_as_narrow: fn(Wanted, Wanted) -> Bool fails E,
   tie_rules: [TieRule] = usual_tie_rules,
 ) -> Resolution fails E {
+  claim never panics
+  claim terminates
+
+  // The winner fits, and beats every other signature that does, so it ranks at least as well.
+  claim if succeeds and result is :chosen(winner) {
+    winner.signature < signatures.size
+      and bind(signatures[winner.signature], arguments, rank) == :fits(winner.binding)
+      and every at, other in signatures {
+        if at != winner.signature and bind(other, arguments, rank) is :fits(binding) {
+          beats(
+            signatures[winner.signature],
+            winner.binding,
+            other,
+            binding,
+            is_as_narrow,
+            tie_rules,
+          ) and ranks_no_worse(winner.binding, binding)
+        }
+      }
+  }
+
+  // If one beats all the others, it's the winner.
+  claim every at, signature in signatures {
+    if succeeds
+        and bind(signature, arguments, rank) is :fits(fit)
+        and every place, other in signatures {
+          if place != at and bind(other, arguments, rank) is :fits(binding) {
+            beats(signature, fit, other, binding, is_as_narrow, tie_rules)
+          }
+        } {
+      result is :chosen(winner) and winner.signature == at
+    }
+  }
+
+  // There are two or more rivals, and each fits.
+  claim if succeeds and result is :ambiguous(rivals) {
+    rivals.size >= 2 and is_in_order(rivals) and every rival in rivals {
+      rival.signature < signatures.size
+        and bind(signatures[rival.signature], arguments, rank) == :fits(rival.binding)
+    }
+  }
+
+  // Whatever beats a rival is beaten itself.
+  claim if succeeds and result is :ambiguous(rivals) {
+    every rival in rivals {
+      every other in signatures {
+        if bind(other, arguments, rank) is :fits(binding)
+            and beats(
+              other,
+              binding,
+              signatures[rival.signature],
+              rival.binding,
+              is_as_narrow,
+              tie_rules,
+            ) {
+          any third in signatures {
+            bind(third, arguments, rank) is :fits(fit)
+              and beats(third, fit, other, binding, is_as_narrow, tie_rules)
+          }
+        }
+      }
+    }
+  }
+
+  // A signature that fits is only left out of the rivals if one that nothing beats beats it.
+  claim if succeeds and result is :ambiguous(rivals) {
+    every at, other in signatures {
+      if bind(other, arguments, rank) is :fits(binding) {
+        any rival in rivals {
+          rival.signature == at
+            or (beats(
+              signatures[rival.signature],
+              rival.binding,
+              other,
+              binding,
+              is_as_narrow,
+              tie_rules,
+            )
+              and every third in signatures {
+                if bind(third, arguments, rank) is :fits(fit) {
+                  not beats(
+                    third,
+                    fit,
+                    signatures[rival.signature],
+                    rival.binding,
+                    is_as_narrow,
+                    tie_rules,
+                  )
+                }
+              })
+        }
+      }
+    }
+  }
+
+  // There's only no match if no signature fits, and each gives its own reason.
+  claim if succeeds and result is :no_match(misfits) {
+    misfits.size == signatures.size and every at, signature in signatures {
+      bind(signature, arguments, rank) == :misfit(misfits[at])
+    }
+  }
+
+  // Each of those reasons is true of the call.
+  claim if succeeds and result is :no_match(misfits) {
+    misfits.size == signatures.size and every at, signature in signatures {
+      is_true_of(misfits[at], signature.parameters, arguments)
+    }
+  }
+
   (candidates, misfits) = bind_each(signatures, arguments, rank)
-  resolution_of(rivals_among(candidates, signatures, is_as_narrow, tie_rules), misfits)
+  best = rivals_among(candidates, signatures, is_as_narrow, tie_rules)
+  prove every leader in candidates {
+    if not has_lost(leader, candidates, signatures, is_as_narrow, tie_rules) {
+      best.has(leader) and every third in signatures {
+        if bind(third, arguments, rank) is :fits(fit) {
+          not beats(
+            third,
+            fit,
+            signatures[leader.signature],
+            leader.binding,
+            is_as_narrow,
+            tie_rules,
+          )
+        }
+      }
+    }
+  }
+
+  prove every loser in candidates {
+    if has_lost(loser, candidates, signatures, is_as_narrow, tie_rules) {
+      any third in signatures {
+        bind(third, arguments, rank) is :fits(fit)
+          and beats(third, fit, signatures[loser.signature], loser.binding, is_as_narrow, tie_rules)
+      }
+    }
+  }
+
+  prove every kept in best {
+    every at, other in signatures {
+      if bind(other, arguments, rank) is :fits(binding)
+          and beats(
+            other,
+            binding,
+            signatures[kept.signature],
+            kept.binding,
+            is_as_narrow,
+            tie_rules,
+          ) {
+        any loser in candidates {
+          loser.signature == at
+            and loser.binding == binding
+            and has_lost(loser, candidates, signatures, is_as_narrow, tie_rules)
+        }
+      }
+    }
+  }
+
+  resolution_of(best, misfits)
 }
 
 // Returns the signatures that the call fits, and the reasons of those that it doesn't.
@@ -104,8 +273,42 @@ fn bind_each<Given: Owned, Wanted: Owned, E>(
   arguments: [Argument<Given>],
   rank: fn(Given, Wanted) -> Int? fails E,
 ) -> (List<Candidate>, List<Misfit>) fails E {
+  claim never panics
+  claim terminates
+
+  // A failure of `rank` is never passed over.
+  claim if succeeds {
+    every signature in signatures { bind(signature, arguments, rank) succeeds }
+  }
+
+  claim if succeeds {
+    is_in_order(result.0) and are_comparable(result.0, signatures)
+  }
+
+  claim if succeeds {
+    every candidate in result.0 {
+      bind(signatures[candidate.signature], arguments, rank) == :fits(candidate.binding)
+    }
+  }
+
+  claim if succeeds {
+    every at, signature in signatures {
+      if bind(signature, arguments, rank) is :fits(binding) {
+        any candidate in result.0 { candidate.signature == at and candidate.binding == binding }
+      }
+    }
+  }
+
+  claim if succeeds and result.0.is_empty() {
+    result.1.size == signatures.size and every at, signature in signatures {
+      bind(signature, arguments, rank) == :misfit(result.1[at])
+        and is_true_of(result.1[at], signature.parameters, arguments)
+    }
+  }
+
   var candidates = List<Candidate>(), misfits = List<Misfit>()
   for at, signature in signatures {
+    invariant every done in 0..at { bind(signatures[done], arguments, rank) succeeds }
     invariant every candidate in candidates {
       candidate.signature < at
         and candidate.binding.ranks.size == arguments.size

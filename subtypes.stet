@@ -10,30 +10,124 @@ fn rivals_among<Wanted: Owned, E>(
   is_as_narrow: fn(Wanted, Wanted) -> Bool fails E,
   tie_rules: [TieRule],
 ) -> List<Candidate> fails E {
-  proved require are_comparable(candidates, signatures)
+  proved require are_comparable(candidates, signatures), is_in_order(candidates)
+  claim never panics
+  claim terminates
+  claim if succeeds { is_in_order(result) }
+  claim if succeeds {
+    every kept in result {
+      candidates.has(kept)
+        and not is_knocked_out(kept, candidates, signatures, is_as_narrow, tie_rules)
+    }
+  }
+
+  claim if succeeds {
+    every other in candidates {
+      result.has(other) or is_knocked_out(other, candidates, signatures, is_as_narrow, tie_rules)
+    }
+  }
+
+  claim if succeeds {
+    every other in candidates {
+      any kept in result {
+        kept == other
+          or (prevails(kept, other, signatures, is_as_narrow, tie_rules)
+            and not has_lost(kept, candidates, signatures, is_as_narrow, tie_rules))
+      }
+    }
+  }
+
+  claim if succeeds { result.is_empty() == candidates.is_empty() }
+  claim every top in candidates {
+    if succeeds {
+      (result.size == 1 and result[0] == top) == every other in candidates {
+        other == top or prevails(top, other, signatures, is_as_narrow, tie_rules)
+      }
+    }
+  }
 
   // A beaten candidate may be the only one that beats another, so none can be dropped early. And if
   // any pair were skipped, the signatures' order would decide whether the test's failure is met.
   var is_beaten = List.filled(candidates.size, false)
   for later, b in candidates {
+    invariant is_beaten.size == candidates.size
+    invariant every at in 0..candidates.size {
+      is_beaten[at]
+        == (at < later and any other in 0..later {
+          prevails(candidates[other], candidates[at], signatures, is_as_narrow, tie_rules)
+        })
+    }
+
     for earlier, a in candidates[..later] {
+      invariant is_beaten.size == candidates.size
+      invariant every at in later + 1..candidates.size { not is_beaten[at] }
+      invariant is_beaten[later] == any other in 0..earlier {
+        prevails(candidates[other], b, signatures, is_as_narrow, tie_rules)
+      }
+
+      invariant every at in 0..later {
+        is_beaten[at]
+          == ((at < earlier and prevails(b, candidates[at], signatures, is_as_narrow, tie_rules))
+            or any other in 0..later {
+              prevails(candidates[other], candidates[at], signatures, is_as_narrow, tie_rules)
+            })
+      }
+
       side = winner_of(a, b, signatures, is_as_narrow, tie_rules) else continue
       is_beaten[if side == :first { later } else { earlier }] = true
     }
   }
 
+  prove every at, candidate in candidates {
+    is_beaten[at] == has_lost(candidate, candidates, signatures, is_as_narrow, tie_rules)
+  }
+
   var rivals = List<Candidate>()
   for at, candidate in candidates {
+    invariant is_in_order(rivals)
+    invariant every kept in rivals {
+      candidates[..at].has(kept)
+        and not is_knocked_out(kept, candidates, signatures, is_as_narrow, tie_rules)
+    }
+
+    invariant every other in candidates[..at] {
+      rivals.has(other) or is_knocked_out(other, candidates, signatures, is_as_narrow, tie_rules)
+    }
+
     var is_out = false
     if is_beaten[at] {
       for other, leader in candidates {
+        invariant not is_out
+        invariant every done in 0..other {
+          is_beaten[done]
+            or not prevails(candidates[done], candidate, signatures, is_as_narrow, tie_rules)
+        }
+
         if is_beaten[other] { continue }
         is_out = winner_of(leader, candidate, signatures, is_as_narrow, tie_rules) == :first
         if is_out { break }
       }
     }
 
+    prove is_out == is_knocked_out(candidate, candidates, signatures, is_as_narrow, tie_rules)
     if not is_out { rivals.push(candidate) }
+  }
+
+  prove every leader in candidates {
+    if not has_lost(leader, candidates, signatures, is_as_narrow, tie_rules) { rivals.has(leader) }
+  }
+
+  prove every top in candidates {
+    if every other in candidates {
+      other == top or prevails(top, other, signatures, is_as_narrow, tie_rules)
+    } {
+      rivals.size == 1 and rivals[0] == top
+    }
+  } by {
+    prove not has_lost(top, candidates, signatures, is_as_narrow, tie_rules)
+    prove rivals.has(top)
+    prove every kept in rivals { kept == top }
+    prove if rivals.size > 1 { rivals[0].signature < rivals[1].signature }
   }
 
   rivals
@@ -46,7 +140,17 @@ fn winner_of<Wanted: Owned, E>(
   is_as_narrow: fn(Wanted, Wanted) -> Bool fails E,
   tie_rules: [TieRule],
 ) -> Side? fails E {
-  proved require are_comparable([a, b], signatures)
+  proved require a.signature < signatures.size, b.signature < signatures.size
+  proved require is_fit_of(signatures[a.signature], a.binding),
+    is_fit_of(signatures[b.signature], b.binding)
+  proved require a.binding.ranks.size == b.binding.ranks.size
+  claim if succeeds {
+    (result == :first) == prevails(a, b, signatures, is_as_narrow, tie_rules)
+  }
+
+  claim if succeeds {
+    (result == :second) == prevails(b, a, signatures, is_as_narrow, tie_rules)
+  }
 
   compare_fits(
     signatures[a.signature],
@@ -68,4 +172,61 @@ spec fn are_comparable<Wanted: Owned>(
       and is_fit_of(signatures[a.signature], a.binding)
       and every b in candidates { a.binding.ranks.size == b.binding.ranks.size }
   }
+}
+
+spec fn prevails<Wanted: Owned, E>(
+  a: Candidate,
+  b: Candidate,
+  signatures: [Signature<Wanted>],
+  is_as_narrow: fn(Wanted, Wanted) -> Bool fails E,
+  rules: [TieRule],
+) -> Bool {
+  a.signature < signatures.size
+    and b.signature < signatures.size
+    and beats(
+      signatures[a.signature],
+      a.binding,
+      signatures[b.signature],
+      b.binding,
+      is_as_narrow,
+      rules,
+    )
+}
+
+spec fn has_lost<Wanted: Owned, E>(
+  candidate: Candidate,
+  all: [Candidate],
+  signatures: [Signature<Wanted>],
+  is_as_narrow: fn(Wanted, Wanted) -> Bool fails E,
+  rules: [TieRule],
+) -> Bool {
+  any other in all { prevails(other, candidate, signatures, is_as_narrow, rules) }
+}
+
+// Says whether a candidate that nothing beats beats this one.
+spec fn is_knocked_out<Wanted: Owned, E>(
+  candidate: Candidate,
+  all: [Candidate],
+  signatures: [Signature<Wanted>],
+  is_as_narrow: fn(Wanted, Wanted) -> Bool fails E,
+  rules: [TieRule],
+) -> Bool {
+  any other in all {
+    prevails(other, candidate, signatures, is_as_narrow, rules)
+      and not has_lost(other, all, signatures, is_as_narrow, rules)
+  }
+}
+
+proof fn never_beats_both_ways<Wanted: Owned, E>(
+  a: Signature<Wanted>,
+  a_fit: Binding,
+  b: Signature<Wanted>,
+  b_fit: Binding,
+  is_as_narrow: fn(Wanted, Wanted) -> Bool fails E,
+  rules: [TieRule],
+) {
+  about beats(a, a_fit, b, b_fit, is_as_narrow, rules),
+    beats(b, b_fit, a, a_fit, is_as_narrow, rules)
+  claim not (beats(a, a_fit, b, b_fit, is_as_narrow, rules)
+    and beats(b, b_fit, a, a_fit, is_as_narrow, rules))
 }
