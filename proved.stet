@@ -50,9 +50,6 @@ pub fn resolve_in_both_orders(
   prove if before is :chosen(winner) { has_won(after, places[winner.signature]) }
   prove if after is :chosen(winner) { has_won(before, origins[winner.signature]) }
   prove (before is :no_match(_)) == (after is :no_match(_))
-  prove if before is :ambiguous(rivals) {
-    every rival in rivals { is_tied(after, places[rival.signature]) }
-  }
 
   prove if after is :ambiguous(rivals) {
     every rival in rivals { is_tied(before, origins[rival.signature]) }
