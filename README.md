@@ -1,5 +1,5 @@
 # overloads
-Which overload does a call mean? This package matches positional and named arguments to signatures with defaulted and variadic parameters, and picks the best fit or says why none wins. You bring your own representation of types, and a function that ranks each conversion or forbids it.
+Which overload does a call mean? This package matches positional and named arguments to signatures with defaulted and variadic parameters, and picks the best fit or says why none wins. You bring your own representation of types, and a function that ranks each conversion or forbids it. You may also bring a subtype test, priorities and your own order of tie rules.
 
 Add it to your project with `stet add DIR local/overloads`, where DIR is this folder.
 
@@ -40,7 +40,7 @@ demo/main.stet is a chat bot that routes commands to their handlers. There an ar
 | One that's only positional, or only named | Either of those, with `:by_position` or `:by_name` after the type |
 | One that collects the remaining positional arguments | `variadic(name, type)` |
 | One that collects the remaining named arguments | `named_variadic(name, type)` |
-| A signature | `Signature.new(name, parameters)` |
+| A signature | `Signature.new(name, parameters)`, or with `priority: 2` after those. A priority is any Int, and 0 unless you give one |
 | An argument | `positional(type)` or `named(name, type)` |
 
 `Signature.new` fails if two parameters answer to one name, or a variadic parameter leaves a later one with no way to get an argument. Its `BadSignature` is `:duplicate_name(name, parameter, earlier)` or `:unreachable(name, parameter)`. There `parameter` is the position of the first one at fault, from 0, and `earlier` is that of the one that already answers to the name.
@@ -50,19 +50,40 @@ demo/main.stet is a chat bot that routes commands to their handlers. There an ar
 | Result | What it holds |
 |-|-|
 | `:chosen(winner)` | The `signature` that won, and its `binding`. That has the `sources` of the parameters (`:argument(i)`, `:default` or `:collected(list)`), and the `targets` and `ranks` of the arguments. |
-| `:ambiguous(rivals)` | The same for each of the two or more candidates that nothing beats. |
+| `:ambiguous(rivals)` | The same for each of the two or more rivals, in the signatures' order. |
 | `:no_match(misfits)` | A reason for each signature: `:too_many`, `:unknown_name`, `:given_twice`, `:missing` or `:no_conversion`, with the positions at fault. |
 
 `rank` has to give the same answer whenever it's asked about the same pair. It may fail, and then `resolve` fails in the same way. `bind(signature, arguments, rank)` tries just one signature.
 
 If your types can be printed, `resolution.explain(signatures, arguments)` puts a result into words. Give it the lists that you resolved, since with others it may be wrong or panic.
 
-An explanation is one line, plus one for each rival or each signature that doesn't fit. Names and types are escaped there, and in a single reason, `signature.describe()` and the text of a `BadSignature`:
+An explanation is one line, plus one for each rival or each signature that doesn't fit. Names and types are escaped there, and in a single reason, a comparison's words, `signature.describe()` and the text of a `BadSignature`:
 - A line feed is written as `\n`, a carriage return as `\r` and a tab as `\t`.
 - Any other character from U+0000 to U+001F or from U+007F to U+009F, and U+2028 and U+2029, is written as in `\u{1b}`.
 - Everything else is left as it is, including backslashes, text direction marks and markup. So two different names can look the same.
 
 That's only for display. Names are stored and compared exactly as you gave them, and a `BadSignature` holds the real one. If you print an `Argument` or a `Parameter` yourself, you get Stet's own form for a record, which leaves some of those characters in.
+
+## Subtypes, tie rules and asking why
+| To | Write |
+|-|-|
+| Have the narrowest overload win | `resolve_with_subtypes(signatures, arguments, rank, is_as_narrow)` |
+| Ask how two signatures compare | `compare(first, second, arguments, rank)`, with `is_as_narrow` after `rank` if you have one |
+| Choose the tie rules | Any of those calls or `resolve`, ending in a list such as `tie_rules: [:fewer_defaults, :higher_priority]` |
+
+`is_as_narrow(a, b)` says whether the parameter type `a` is at least as narrow as `b`. It has to give the same answer whenever it's asked about the same pair, but it needn't chain. It may fail, and then the call fails in the same way. `resolve_with_subtypes` compares every two candidates, so whether it fails doesn't depend on their order.
+
+Give `compare` the same test and tie rules that you resolved with. It returns none unless the call fits both signatures, and otherwise the first of these that applies. A `winner` is `:first` or `:second`, and each position is that of the leftmost such argument, from 0.
+
+| Answer | `answer.explain(first, second, arguments)` |
+|-|-|
+| `:unrelated(argument)` | `f(a: String) and f(a: List) are unrelated on argument 1 (null)` |
+| `:both_ways(favors_first, favors_second)` | `argument 1 (int) favors f(a: int, b: long), but argument 2 (int) favors f(a: long, b: int)` |
+| `:wins_on_argument(winner, argument)` | `f(a: String) beats f(a: Object) on argument 1 (String)` |
+| `:wins_by_rule(winner, rule)` | `f(a: int) beats f(*a: int) by collecting fewer arguments` |
+| `:tied` | `f(*a: String) and f(*a: Object) are tied` |
+
+`answer.winner()` gives the one that beats the other, or none.
 
 ## The rules
 **Binding** goes through the arguments from left to right, without looking at types.
@@ -71,22 +92,30 @@ That's only for display. Names are stored and compared exactly as you gave them,
 
 Each argument is then ranked against its parameter. The signatures that fit are the candidates.
 
-**One candidate beats another** if it ranks at least as well on every argument, and better on one. Ranks are never added up. If they're equal on every argument, the first of these that differs decides:
-1. Fewer arguments collected by variadic parameters.
-2. Fewer variadic parameters.
-3. Fewer defaults used.
+**On one argument,** the lower rank is better. Ranks are never added up. Only if they're equal is the subtype test asked, both ways round, about the two parameters that get the argument. Yes both ways is level, yes one way makes the narrower better, and no both ways is unrelated. Without a test, equal ranks are level.
 
-The winner has to beat every other candidate.
+**One candidate beats another** if it's level or better on every argument, and better on one. If they're level on every argument, the first tie rule that separates them decides. Your list may be empty, and a repeat adds nothing. Without a list, these all apply, in this order:
+1. `:higher_priority`.
+2. `:fewer_collected`: fewer arguments collected by variadic parameters.
+3. `:fewer_variadics`: fewer variadic parameters.
+4. `:fewer_defaults`: fewer defaults used.
 
-Binding takes time linear in the arguments and parameters. The number of comparisons is at worst quadratic in the candidates: 5,000 tied rivals take about 0.2 s. Each comparison is linear in the arguments and the two signatures' parameters.
+**The winner** has to beat every other candidate directly. If none does, the rivals are the candidates that nothing beats, and any that none of those beats. The second kind can only arise if your test doesn't chain.
+
+Binding takes time linear in the arguments and parameters. The number of comparisons is at worst quadratic in the candidates, and with a subtype test it always is: 5,000 tied rivals, or 5,000 candidates under a test, take about 0.1 s. Each comparison is linear in the arguments, the two signatures' parameters and your list of tie rules.
 
 ## What's proved
-The proofs are checked with Int as the representation of types, for any ranking function that has no side effects. Those about lines are also checked with Text, which can hold any character.
+The proofs are checked with Int as the representation of types, for any priorities and tie rules, and any ranking function and subtype test that have no side effects. Those about lines are also checked with Text, which can hold any character.
 
 **The choice**
-- The winner fits, and beats every other signature that does, so it ranks at least as well on every argument.
-- An ambiguous result lists exactly the candidates that nothing beats, and there are at least two. There's no match only if no signature fits.
-- Shuffling the signatures changes neither the winner nor the set of tied rivals (proved.stet).
+- There's a winner exactly when one signature fits and beats every other that does. It ranks at least as well on every argument.
+- An ambiguous result lists exactly the candidates that nothing beats and any that none of those beats, in order, and there are at least two. Without a subtype test, nothing beats any of them. There's no match only if no signature fits.
+- Shuffling the signatures changes neither the winner nor the set of rivals (proved.stet).
+- With equal priorities, no test and no list, one candidate beats another just as it did before there were any of those (proved.stet).
+
+**Asking why**
+- `compare` answers exactly when the call fits both signatures, and says that one wins exactly when it beats the other.
+- Its answer is the first that applies, with the leftmost such argument, or the first listed rule that separates the two.
 
 **Bindings**
 - A binding uses each argument exactly once, and gives each ordinary parameter one argument or a default that it declared. A variadic parameter has its arguments in the call's order.
@@ -95,25 +124,26 @@ The proofs are checked with Int as the representation of types, for any ranking 
 **Refusals**
 - Each reason for not fitting is true of the call, with the right positions. It's about the leftmost argument with no place, or else the first missing parameter, or else the leftmost forbidden conversion.
 - So a parameter that answers to a name in the call is never `:missing`, and a signature with a `variadic` parameter never gives `:too_many`.
-- `Signature.new` fails exactly when a parameter answers to an earlier one's name, or is cut off by a variadic one. It gives the position and the name of the first such parameter, and says which of the two is wrong. For a repeated name, it also gives the position of the earlier parameter that answers to it. Otherwise it keeps your name and parameters.
+- `Signature.new` fails exactly when a parameter answers to an earlier one's name, or is cut off by a variadic one. It gives the position and the name of the first such parameter, and says which of the two is wrong. For a repeated name, it also gives the position of the earlier parameter that answers to it. Otherwise it keeps your name, parameters and priority.
 
 **Lines**
 - Whatever the names and types contain, an explanation has exactly one line feed for each rival or each signature that doesn't fit, and no other character that's listed above for escaping.
-- A single reason, a described signature and the text of a `BadSignature` have none of those characters at all.
+- A single reason, a comparison's words, a described signature and the text of a `BadSignature` have none of those characters at all.
 
 **No panics**
-- `resolve`, `bind` and `Signature.new` always finish, and never panic.
-- The same goes for `explain`, of a resolution or of one reason, when it's given the lists that were resolved (proved.stet). Your program doesn't inherit that proof, so under `must not panic` it can call `resolve` but not `explain`.
+- `resolve`, `resolve_with_subtypes`, `compare`, `bind` and `Signature.new` always finish, and never panic.
+- The same goes for `explain`, of a resolution, a comparison or one reason, when it's given what was resolved or compared (proved.stet). Your program doesn't inherit that proof, so under `must not panic` it can call `resolve` but not `explain`.
 
-**Where the proofs stop.** They say nothing of a call in which memory runs out, or your ranking function panics or never returns. If that function fails, there's no result for them to describe. They don't cover the code that prints your own types, or what an explanation says on its lines. rules.stet defines the terms that the claims use, so they're only as right as it is.
+**Where the proofs stop.** They say nothing of a call in which memory runs out, or your ranking function or subtype test panics or never returns. If one of those fails, there's no result for them to describe. They don't cover the code that prints your own types, or what an explanation says on its lines. rules.stet defines the terms that the claims use, so they're only as right as it is.
 
 ## What's checked at run time
 `explain` checks each position against the lists that it's given, and panics if one is out of range. It checks nothing else, so with other lists that are long enough, it blames or names the wrong signatures without warning.
 
 ## What's only tested
-- What explanations say: that they name every rival, and the right signatures, parameters and arguments. tests/explanations.tests compares them with a plain version on random calls, and tests/wording.tests has examples. tests/reading.tests checks, for names that need no escaping, that a reason points at just one parameter, that a missing one can be passed as it says, and that a refusal's text has the right numbers.
+- What explanations say: that they name every rival, and the right signatures, parameters, arguments and tie rules. tests/explanations.tests compares them with a plain version on random calls, and tests/wording.tests and tests/comparison.tests have examples. tests/reading.tests checks, for names that need no escaping, that a reason points at just one parameter, that a missing one can be passed as it says, and that a refusal's text has the right numbers.
 - How each character is written, and that the others are kept. tests/explanations.tests tries every character, and random calls with any text in their names and types. tests/escaping.tests has examples.
-- The functions that make parameters and arguments, how often `rank` is called, that its failures reach you, and the demo.
-- Large inputs: test/large.stet resolves and explains 200,000 signatures, resolves calls with 200,000 arguments, refuses a signature with as many parameters, and escapes names of 6,000,000 characters. It fails if one takes over 10 s, which quadratic binding would.
+- The functions that make parameters and arguments, how often `rank` is called, when the subtype test is asked, that their failures reach you, that the signatures' order doesn't decide whether a call fails, and the demo.
+- That priority comes first if you list no tie rules.
+- Large inputs: test/large.stet resolves and explains 200,000 signatures, resolves 5,000 under a subtype test, resolves and compares calls with 200,000 arguments, refuses a signature with as many parameters, and escapes names of 6,000,000 characters. It fails if one takes over 10 s, which quadratic binding would.
 
-As a check on rules.stet, tests/model.tests compares results and refusals with a second, plain statement of the rules. It tries small signatures and calls in every combination of kinds, and random larger ones.
+As a check on rules.stet, tests/model.tests compares results, comparisons and refusals with a second, plain statement of the rules. It tries small signatures and calls in every combination of kinds, and random larger ones with random priorities, tie rules and subtype tests.
