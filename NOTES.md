@@ -1,11 +1,13 @@
 # Notes
 
 ## Open questions
-- Should a call fail if my subtype test fails on two candidates that a third beats anyway? Here it
-  does. Every two candidates are compared, since otherwise the order of my declarations would
-  decide whether I get the winner or the failure.
-- What should I get if I ask why about a signature that the call doesn't fit? Here it's none, and
-  `bind` gives the reason.
+- Does "compiles as it is" cover a program that takes a `Parameter` apart? Other names are a new
+  field of that record, with a default, so building one works as before. But a pattern that lists
+  all three old fields now needs a `..`, and a `Parameter` that I print myself shows the new field.
+  The alternative is to declare other names apart from their parameters.
+- What if two parameters of one signature answer to the same name, and it's an other name of one or
+  both? Here the signature is refused, as it is for two own names and in the same words, since an
+  argument by that name could mean either.
 
 ## Rules that must always hold
 1. The overload that I get ranks at least as well as every other one that fits, on every argument,
@@ -23,6 +25,9 @@
    holds a character from U+0000 to U+001F or from U+007F to U+009F, or U+2028 or U+2029.
 9. When I ask why, I'm told that one wins exactly when it beats the other, and the argument or rule
    that's named is the true one.
+10. In any one signature, an argument that's passed by a parameter's other name is bound just as if
+    it had used the parameter's own.
+11. A candidate is neither better nor worse for the name by which an argument reached it.
 
 ## Other rules
 - A positional argument after a named one takes the first parameter that's still unfilled, so
@@ -30,18 +35,22 @@
   has to refuse it in its own parser.
 - My subtype test is only asked about the parameters that two candidates give one argument to, where
   its ranks are equal. It's asked both ways round, even if the two types are the same.
+- A call fails if my subtype test fails on two candidates, even if a third beats them.
 - A priority only separates candidates that are level on every argument, and only if my tie rules
   include it. A described signature doesn't show it.
 - A result holds positions, and doesn't carry its own signatures and arguments.
 - A signature that doesn't fit gives only its first reason: the leftmost argument with no place, or
   else the first missing parameter, or else the leftmost forbidden conversion.
 - Names are compared byte for byte. Parameters that can't be passed by name may share one.
-- A variadic parameter can't be passed by name. Its name, like that of a parameter that's only
-  positional, is free for a named variadic parameter to collect.
+- A variadic parameter can't be passed by name. Its names, like those of a parameter that's only
+  positional, are free for another parameter to answer to, or a named variadic one to collect.
+- A call that uses two of one parameter's names gives it twice.
+- If several of a parameter's names are taken, the refusal gives the first: its own, and then its
+  other names in my order.
 - A parameter that gets no argument isn't ranked, so its type plays no part in the choice.
 - A signature's name plays no part either, and two identical signatures are ambiguous.
 - Rivals are listed in the order of their signatures. With no signatures, the result is no match.
 - Explanations and refusals count arguments and parameters from 1.
-- A reason gives a parameter's number if another has the same name, but not if the two only look
-  alike once they're escaped. If a missing parameter can only be passed by position, or only by
-  name, it says which.
+- A reason calls a parameter by its own name. It gives the number too if that's another's own name,
+  but not if it's only among another's other names, or the two only look alike once they're escaped.
+  If a missing parameter can only be passed by position, or only by name, it says which.
