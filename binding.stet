@@ -162,7 +162,7 @@ fn place<Given: Owned, Wanted: Owned>(
     prove starts_placement(parameters, arguments, targets)
     target = if argument.name is some(name) {
       if names_seen.put(name, at) is some(first) { fail :given_twice(first, at) }
-      signature.by_name.get(name) else signature.other_names else fail :unknown_name(at)
+      signature.by_name.get(name) else signature.collector else fail :unknown_name(at)
     } else {
       while next < parameters.size and not is_open(parameters[next].kind, sources[next]) {
         invariant every p in 0..next { not is_open(parameters[p].kind, sources[p]) }

@@ -10,15 +10,36 @@ pub spec fn allows_position(kind: Kind) -> Bool {
 }
 
 pub spec fn answers_to<Wanted: Owned>(parameter: Parameter<Wanted>, name: Str) -> Bool {
-  parameter.name == name
+  (parameter.name == name or any other in parameter.other_names { other == name })
     and parameter.kind is :required(:either | :by_name) | :defaulted(:either | :by_name)
+}
+
+// Says whether both the parameter at `at` and an earlier one answer to `name`.
+pub spec fn is_taken<Wanted: Owned>(parameters: [Parameter<Wanted>], at: Size, name: Str) -> Bool {
+  at < parameters.size
+    and answers_to(parameters[at], name)
+    and any before in 0..at { answers_to(parameters[before], name) }
 }
 
 // Says whether the parameter at `at` answers to the same name as an earlier one.
 pub spec fn repeats_a_name<Wanted: Owned>(parameters: [Parameter<Wanted>], at: Size) -> Bool {
   at < parameters.size
-    and answers_to(parameters[at], parameters[at].name)
-    and any before in 0..at { answers_to(parameters[before], parameters[at].name) }
+    and (is_taken(parameters, at, parameters[at].name)
+      or any other in parameters[at].other_names { is_taken(parameters, at, other) })
+}
+
+// Says whether `name` is the first of that parameter's names that's taken. Its own comes first.
+pub spec fn is_first_taken<Wanted: Owned>(
+  parameters: [Parameter<Wanted>],
+  at: Size,
+  name: Str,
+) -> Bool {
+  if not is_taken(parameters, at, name) { return false }
+  if is_taken(parameters, at, parameters[at].name) { return name == parameters[at].name }
+  others = parameters[at].other_names
+  any place, other in others {
+    other == name and every before in 0..place { not is_taken(parameters, at, others[before]) }
+  }
 }
 
 // Says whether an earlier variadic parameter takes every argument that the one at `at` could get.

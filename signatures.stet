@@ -8,15 +8,22 @@ pub type Passing = either | by_position | by_name
 // The value of a default stays with the caller, who is only told when to use it.
 pub type Kind = required(Passing) | defaulted(Passing) | variadic | named_variadic
 
-pub data Parameter<Wanted: Owned> { name: Text, wants: Wanted, kind: Kind }
+pub data Parameter<Wanted: Owned> {
+  name: Text,
+  wants: Wanted,
+  kind: Kind,
+  // It answers to these as it does to `name`, so they're ignored if it can't be passed by name.
+  other_names: List<Text> = [],
+}
 
 // A parameter that has to get one argument.
 pub fn required<Wanted: Owned>(
   take name: Text,
   take wants: Wanted,
   passing: Passing = :either,
+  take other_names: List<Text> = [],
 ) -> Parameter<Wanted> {
-  Parameter { name, wants, kind: :required(passing) }
+  Parameter { name, wants, kind: :required(passing), other_names }
 }
 
 // A parameter that gets one argument, or else its default.
@@ -24,8 +31,9 @@ pub fn defaulted<Wanted: Owned>(
   take name: Text,
   take wants: Wanted,
   passing: Passing = :either,
+  take other_names: List<Text> = [],
 ) -> Parameter<Wanted> {
-  Parameter { name, wants, kind: :defaulted(passing) }
+  Parameter { name, wants, kind: :defaulted(passing), other_names }
 }
 
 // A parameter that collects the remaining positional arguments, like Python's `*args`. Each one is
@@ -63,22 +71,24 @@ pub type Signature<Wanted: Owned> {
   pub readonly parameters: List<Parameter<Wanted>>,
   pub readonly priority: Int,
   by_name: Map<Text, Size>,
-  other_names: Size?,  // The position of the named variadic parameter.
+  collector: Size?,  // The position of the named variadic parameter.
 }
   // The two indexes agree with the parameters.
   claim every name, at in @by_name { at < @parameters.size and answers_to(@parameters[at], name) }
   claim every at, parameter in @parameters {
-    answers_to(parameter, parameter.name) == (@by_name.get(parameter.name) == at)
+    every name: Text {
+      if answers_to(parameter, name) { @by_name.get(name) == at }
+    }
   }
-  claim if @other_names is some(at) { at < @parameters.size }
+  claim if @collector is some(at) { at < @parameters.size }
   claim every at, parameter in @parameters {
-    (parameter.kind is :named_variadic) == (@other_names == at)
+    (parameter.kind is :named_variadic) == (@collector == at)
   }
 
-// Why a list of parameters isn't a signature. Each case holds the name and the position of the
-// first parameter that's at fault.
+// Why a list of parameters isn't a signature. Each case holds the position of the first parameter
+// that's at fault, and its name.
 pub type BadSignature =
-  // The parameter at `earlier` answers to the same name.
+  // The parameter at `earlier` answers to this name too. It may be an other name of either.
   | duplicate_name(name: Text, parameter: Size, earlier: Size)
   // An earlier variadic parameter takes every argument that this one could get.
   | unreachable(name: Text, parameter: Size)
@@ -119,7 +129,7 @@ pub fn Signature.new(
     match problem {
       :duplicate_name(blamed, at, earlier) => is_legal_up_to(declared, at)
         and repeats_a_name(declared, at)
-        and blamed == declared[at].name
+        and is_first_taken(declared, at, blamed)
         and earlier < at
         and answers_to(declared[earlier], blamed)
       :unreachable(blamed, at) =>
@@ -127,17 +137,18 @@ pub fn Signature.new(
     }
   }
 
-  var by_name = Map<Text, Size>(), other_names: Size? = none, is_past_variadic = false
+  var by_name = Map<Text, Size>(), collector: Size? = none, is_past_variadic = false
   for at, parameter in parameters {
-    invariant if other_names is some(place) { place < at }
+    invariant if collector is some(place) { place < at }
     invariant every word, place in by_name { place < at and answers_to(parameters[place], word) }
     invariant every done in 0..at {
-      answers_to(parameters[done], parameters[done].name)
-        == (by_name.get(parameters[done].name) == done)
+      every word: Text {
+        if answers_to(parameters[done], word) { by_name.get(word) == done }
+      }
     }
 
     invariant every done in 0..at {
-      (parameters[done].kind is :named_variadic) == (other_names == done)
+      (parameters[done].kind is :named_variadic) == (collector == done)
     }
 
     // So the parameter that's blamed is the first one at fault.
@@ -145,7 +156,7 @@ pub fn Signature.new(
     invariant is_past_variadic == any before in 0..at { parameters[before].kind is :variadic }
 
     prove if parameter.kind is :named_variadic {
-      is_cut_off(parameters, at) == (other_names is not none)
+      is_cut_off(parameters, at) == (collector is not none)
     }
 
     if parameter.kind.answers_to_name() {
@@ -154,16 +165,20 @@ pub fn Signature.new(
       }
 
       by_name[parameter.name] = at
+      for other in parameter.other_names {
+        owner = by_name.get_or_insert(other, at)
+        if owner != at { fail :duplicate_name(other, at, owner) }
+      }
     } else if parameter.kind is :named_variadic {
-      if other_names is not none { fail :unreachable(parameter.name, at) }
-      other_names = at
+      if collector is not none { fail :unreachable(parameter.name, at) }
+      collector = at
     } else {
       if is_past_variadic { fail :unreachable(parameter.name, at) }
       is_past_variadic = parameter.kind is :variadic
     }
   }
 
-  Signature { name, parameters, priority, by_name, other_names }
+  Signature { name, parameters, priority, by_name, collector }
 }
 
 // `given` is the argument's type, or whatever else the ranking function needs to know about it.

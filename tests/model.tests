@@ -26,18 +26,26 @@ fn can_take_position(parameter: Parameter<Int>) -> Bool {
   parameter.kind is not :required(:by_name) | :defaulted(:by_name) | :named_variadic
 }
 
+pub fn names_of(parameter: Parameter<Int>) -> List<Text> {
+  [parameter.name] + parameter.other_names
+}
+
 fn has_name(parameter: Parameter<Int>, name: Str) -> Bool {
-  parameter.name == name
+  names_of(parameter).any(each_name => each_name == name)
     and parameter.kind is :required(:either | :by_name) | :defaulted(:either | :by_name)
 }
 
 fn first_fault(parameters: [Parameter<Int>]) -> BadSignature? {
   for at, later in parameters {
-    for before, earlier in parameters[..at] {
-      if has_name(earlier, later.name) and has_name(later, later.name) {
-        return :duplicate_name(later.name, at, before)
+    for name in names_of(later) {
+      for before, earlier in parameters[..at] {
+        if has_name(earlier, name) and has_name(later, name) {
+          return :duplicate_name(name, at, before)
+        }
       }
+    }
 
+    for earlier in parameters[..at] {
       if earlier.kind is :named_variadic and later.kind is :named_variadic {
         return :unreachable(later.name, at)
       }
@@ -205,14 +213,28 @@ pub fn lists_of<T: Owned + Copy>(items: [T], size: Size) -> List<List<T>> {
   lists
 }
 
+fn expect_plain_refusal(parameters: List<Parameter<Int>>) {
+  if first_fault(parameters) is some(fault) {
+    expect Signature.new("f", parameters) fails problem and problem == fault
+  } else {
+    expect Signature.new("f", parameters).parameters == parameters
+  }
+}
+
 test "every small signature is refused exactly when it's illegal, for its first fault" {
   choices = kinds.flat_map(kind => ["a", "b", "c"].map(name => Parameter { name, wants: 0, kind }))
-  for parameters in lists_of(choices, 3) {
-    if first_fault(parameters) is some(fault) {
-      expect Signature.new("f", parameters) fails problem and problem == fault
-    } else {
-      expect Signature.new("f", parameters).parameters == parameters
-    }
+  for parameters in lists_of(choices, 3) { expect_plain_refusal(parameters) }
+}
+
+test "so is a random one with other names" (seed: u64) {
+  var rng = random.new(seed)
+  for _ in 0..20 {
+    expect_plain_refusal(List.filled_by(rng.below(5), _ => Parameter {
+      name: any_name(edit rng),
+      wants: 0,
+      kind: kinds[rng.below(kinds.size)],
+      other_names: some_names(edit rng),
+    }))
   }
 }
 
@@ -317,6 +339,41 @@ pub fn Case.with_subtypes(edit rng: random.Rng) -> Case {
   case
 }
 
+fn any_name(edit rng: random.Rng) -> Text {
+  names: List<Text> = ["a", "b", "c", "d", "x", "y", "z"]
+  names[rng.below(names.size)]
+}
+
+// They may repeat, or be a parameter's own.
+fn some_names(edit rng: random.Rng) -> List<Text> {
+  List.filled_by(rng.below(4), _ => any_name(edit rng))
+}
+
+// Any of those cases, with other names on every kind of parameter, and a call that often uses them.
+pub fn Case.with_other_names(edit rng: random.Rng) -> Case {
+  var case = match rng.below(3) {
+    0 => Case(edit rng)
+    1 => Case.with_ties(edit rng)
+    else => Case.with_subtypes(edit rng)
+  }
+
+  for edit signature in case.signatures {
+    var parameters = signature.parameters
+    for at in 0..parameters.size {
+      parameters[at].other_names = some_names(edit rng)
+      if not is_legal(parameters) { parameters[at].other_names = [] }
+    }
+
+    signature = Signature.new(signature.name, parameters, signature.priority)
+  }
+
+  for edit argument in case.arguments {
+    if rng.below(2) == 0 { argument.name = any_name(edit rng) }
+  }
+
+  case
+}
+
 fn Case.rank(self, given: Int, wanted: Int) -> Int? { @table[given][wanted] }
 
 pub fn Case.resolve(self) -> Resolution {
@@ -415,6 +472,60 @@ test "and a fixed sample, in which some rivals are beaten, and sometimes all" {
   }
 
   expect some_beaten >= 10 and all_beaten >= 10
+}
+
+test "calls with other names resolve as the plain version does, in any order" (seed: u64) {
+  var rng = random.new(seed)
+  for _ in 0..20 {
+    expect_plain_in_any_order(Case.with_other_names(edit rng), edit rng)
+  }
+}
+
+// The call, with each other name replaced by the own name of the parameter that answers to it.
+fn by_own_names(parameters: [Parameter<Int>], arguments: [Argument<Int>]) -> List<Argument<Int>> {
+  arguments.map(argument => {
+    name = argument.name else return argument
+    owner = parameters.first_where(parameter => has_name(parameter, name)) else return argument
+    Argument { ..argument, name: owner.name }
+  })
+}
+
+test "a call binds as it would by own names, if there were no others" {
+  var rng = random.new(1), fits = 0, given_twice = 0
+  for _ in 0..2000 {
+    case = Case.with_other_names(edit rng)
+    for signature in case.signatures {
+      bare = Signature.new("f", signature.parameters.map(p => Parameter { ..p, other_names: [] }))
+      own = by_own_names(signature.parameters, case.arguments)
+      fit = overloads.bind(signature, case.arguments, (given, wanted) => case.rank(given, wanted))
+      expect fit == overloads.bind(signature, own, (given, wanted) => case.rank(given, wanted))
+      expect fit == overloads.bind(bare, own, (given, wanted) => case.rank(given, wanted))
+      if own == case.arguments { continue }
+      if fit is :fits(_) { fits += 1 }
+      if fit is :misfit(:given_twice(_, _)) { given_twice += 1 }
+    }
+  }
+
+  expect fits >= 100 and given_twice >= 100
+}
+
+test "it doesn't matter to the choice which of a parameter's names is its own" (seed: u64) {
+  var rng = random.new(seed)
+  for _ in 0..20 {
+    var case = Case.with_other_names(edit rng)
+    before = case.resolve()
+    for edit signature in case.signatures {
+      parameters = signature.parameters.map(parameter => {
+        var names = names_of(parameter)
+        rng.shuffle(edit names)
+        Parameter { ..parameter, name: names[0], other_names: names[1..] }
+      })
+
+      signature = Signature.new(signature.name, parameters, signature.priority)
+    }
+
+    expect case.resolve() == before
+  }
 }
 
 test "a subtype test that always says yes changes nothing" (seed: u64) {
