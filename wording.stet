@@ -100,7 +100,7 @@ table rule_text(rule: TieRule) -> Str {
   :fewer_defaults  => "using fewer defaults"
 }
 
-// Writes a signature as in `f(a: int, b?: int, *rest: int, named c: int, **options: text)`.
+// Writes a signature as in `f(a: int, b|other?: int, *rest: int, named c: int, **options: text)`.
 pub fn Signature.describe<Wanted: Owned + Shown>(self) -> Text {
   claim controls_in(result).is_empty()
 
@@ -108,14 +108,26 @@ pub fn Signature.describe<Wanted: Owned + Shown>(self) -> Text {
 }
 
 fn parameter_text<Wanted: Owned + Shown>(parameter: Parameter<Wanted>) -> Text {
+  others = other_names_text(parameter)
   label = match parameter.kind {
-    :required(passing) => "{passing_prefix(passing)}{parameter.name}"
-    :defaulted(passing) => "{passing_prefix(passing)}{parameter.name}?"
+    :required(passing) => "{passing_prefix(passing)}{parameter.name}{others}"
+    :defaulted(passing) => "{passing_prefix(passing)}{parameter.name}{others}?"
     :variadic => "*{parameter.name}"
     :named_variadic => "**{parameter.name}"
   }
 
   "{label}: {parameter.wants}"
+}
+
+// Writes each other name that a parameter answers to, once, as in `|m|mins`.
+fn other_names_text<Wanted: Owned>(parameter: Parameter<Wanted>) -> Text {
+  if not parameter.kind.answers_to_name() { return "" }
+  var text = "", shown = Set<Text>()
+  for other in parameter.other_names {
+    if other != parameter.name and shown.add(other) { text.add("|{other}") }
+  }
+
+  text
 }
 
 table passing_prefix(passing: Passing) -> Str {
@@ -132,7 +144,7 @@ fn mention<Given: Owned + Shown>(arguments: [Argument<Given>], at: Size) -> Text
   "argument {at + 1} ({argument_text(arguments[at])})"
 }
 
-// Names a parameter, and gives its number too if another has the same name.
+// Calls a parameter by its own name, and gives its number too if that's another's own name.
 fn Signature.mention(self, at: Size) -> Text {
   name = @parameters[at].name
   is_shared = @parameters.count(other => other.name == name) > 1

@@ -18,13 +18,16 @@ fn plain<T: Shown>(value: T) -> Text { "{value}".char_list().map(c => plain_char
 fn plain_signature<T: Owned + Shown>(signature: Signature<T>) -> Text {
   parameters = signature.parameters.map(parameter => {
     name = plain(parameter.name)
+    var distinct: List<Text> = [parameter.name]
+    for other in parameter.other_names { distinct.push_unique(other) }
+    names = distinct.map(each_name => plain(each_name)).join("|")
     label = match parameter.kind {
-      :required(:either) => name
+      :required(:either) => names
       :required(:by_position) => "positional {name}"
-      :required(:by_name) => "named {name}"
-      :defaulted(:either) => "{name}?"
+      :required(:by_name) => "named {names}"
+      :defaulted(:either) => "{names}?"
       :defaulted(:by_position) => "positional {name}?"
-      :defaulted(:by_name) => "named {name}?"
+      :defaulted(:by_name) => "named {names}?"
       :variadic => "*{name}"
       :named_variadic => "**{name}"
     }
@@ -132,6 +135,7 @@ fn with_odd_text(case: Case, odd: Str) -> (List<Signature<Text>>, List<Argument<
         name: parameter.name + odd,
         wants: "{parameter.wants}{odd}",
         kind: parameter.kind,
+        other_names: parameter.other_names.map(other => other + odd),
       }),
     )
   )
@@ -174,6 +178,19 @@ test "and a fixed sample, with each kind of character that's escaped" {
   odd = each("\n", "\r\n", "\u{1b}[2J\t", "é\u{85}\\n\u{2029}😀")
   var rng = random.new(1)
   for _ in 0..200 { expect_plain_wording_with(Case(edit rng), odd) }
+}
+
+test "and calls with other names, with any text in those" (seed: u64, odd: Text) {
+  var rng = random.new(seed)
+  case = Case.with_other_names(edit rng)
+  expect_plain_wording(case)
+
+  // The signatures with odd text have no priorities, and are resolved with no test or list.
+  signatures = case.signatures.map(signature => Signature.new(signature.name, signature.parameters))
+  expect_plain_wording_with(
+    Case { signatures, arguments: case.arguments, table: case.table },
+    each(odd, "|\n\u{1b}\\n\u{2028}"),
+  )
 }
 
 test "comparisons are worded as the plain version does, with any text in them" (

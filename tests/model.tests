@@ -26,9 +26,7 @@ fn can_take_position(parameter: Parameter<Int>) -> Bool {
   parameter.kind is not :required(:by_name) | :defaulted(:by_name) | :named_variadic
 }
 
-pub fn names_of(parameter: Parameter<Int>) -> List<Text> {
-  [parameter.name] + parameter.other_names
-}
+fn names_of(parameter: Parameter<Int>) -> List<Text> { [parameter.name] + parameter.other_names }
 
 fn has_name(parameter: Parameter<Int>, name: Str) -> Bool {
   names_of(parameter).any(each_name => each_name == name)

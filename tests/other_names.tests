@@ -50,6 +50,13 @@ test "an argument reaches a parameter by any of its names, or by position" {
   })
 }
 
+test "a signature shows other names after the parameter's own, and before a default's mark" {
+  arguments = [named("m", Type.number), positional(Type.word)]
+  expect resolve([remind()], arguments, rank).explain([remind()], arguments)
+    == "the call (m: number, word) means "
+      + "remind(minutes|m|mins: number, *text: word, named via|v?: word)"
+}
+
 test "other names come in any order, and are ranked as usual" {
   expect bind(remind(), [named("v", Type.number), named("m", Type.number)], rank) == :fits(Binding {
     sources: [:argument(1), :collected([]), :argument(0)],
@@ -84,6 +91,7 @@ test "a named variadic parameter collects only the names that no parameter answe
     named_variadic("options", Type.word),
   ])
 
+  expect paint.describe() == "paint(color|colour?: word, **options: word)"
   expect bind(paint, [named("size", Type.word), named("colour", Type.word)], rank) is :fits(binding)
     and binding.sources == [:argument(1), :collected([0])]
 }
@@ -111,11 +119,22 @@ test "a better rank wins by an other name too" {
   signatures = [count_or_n(), Signature.new("f", [required("n", Type.word)])]
   arguments = [named("n", Type.number)]
   expect resolve(signatures, arguments, rank) is :chosen(winner) and winner.signature == 0
+  expect compare(signatures[0], signatures[1], arguments, rank) is some(answer)
+    and answer.explain(signatures[0], signatures[1], arguments)
+      == "f(count|n: number) beats f(n: word) on argument 1 (n: number)"
 }
 
 test "listing a name twice, or a parameter's own, adds nothing" {
   g = Signature.new("g", [required("a", Type.number, other_names: ["c", "a", "c", "b"])])
+  expect g.describe() == "g(a|c|b: number)"
   expect bind(g, [named(each("a", "b", "c"), Type.number)], rank) is :fits(_)
+}
+
+test "an other name is any text, and is only escaped when it's shown" {
+  g = Signature.new("g", [required("a", Type.number, other_names: ["\n", `\n`, "", "b|c"])])
+  expect g.describe() == `g(a|\n|\n||b|c: number)`
+  expect bind(g, [named(each("\n", `\n`, "", "b|c"), Type.number)], rank) is :fits(_)
+  expect bind(g, [named("b", Type.number)], rank) == :misfit(:unknown_name(0))
 }
 
 test "a parameter that's only positional ignores its other names" {
@@ -124,6 +143,7 @@ test "a parameter that's only positional ignores its other names" {
     named_variadic("options", Type.number),
   ])
 
+  expect h.describe() == "h(positional x: number, **options: number)"
   expect bind(h, [positional(Type.number), named("y", Type.number)], rank) is :fits(binding)
     and binding.sources == [:argument(0), :collected([1])]
   expect reason(h, [named("y", Type.number)]) == "`x` needs a positional argument"
@@ -135,6 +155,15 @@ test "ignored names are free for another parameter" {
   signature = Signature.new("f", [ignoring, required("z", Type.number, other_names: ["x", "y"])])
   expect bind(signature, [named(each("x", "y"), Type.number)], rank) is :fits(binding)
     and binding.targets == [1]
+}
+
+test "a reason doesn't number a parameter whose name is only among another's other names" {
+  signature = Signature.new("f", [
+    required("x", Type.number, :by_position),
+    required("y", Type.number, other_names: ["x"]),
+  ])
+
+  expect reason(signature, [named("x", Type.number)]) == "`x` needs a positional argument"
 }
 
 test "two parameters can't answer to one name, whether it's their own or not" {
