@@ -164,6 +164,24 @@ fn late_refusal() {
   panic("the signature should be refused")
 }
 
+fn many_other_names() {
+  count = 200_000
+  names = List.filled_by(count, n => "n{n}")
+  start = Clock.monotonic()
+  one = Signature.new("f", [required("a", 0, other_names: names + ["a"] + names)])
+  text = one.describe()
+  check_time("declaring and describing 200,000 other names, each listed twice", start)
+  if text != "f(a|{names.join("|")}: 0)" { panic("each should be shown once") }
+
+  many =
+    Signature.new("f", List.filled_by(count, n => required("p{n}", 0, other_names: [names[n]])))
+  backward = names.reversed().map(name => named(name, 0))
+  resolution = timed("200,000 arguments by other names", [one, many], backward)
+  if not (resolution is :chosen(winner) and winner.binding.targets[0] == count - 1) {
+    panic("the other names should match")
+  }
+}
+
 fn main() {
   many_signatures()
   many_preferences()
@@ -172,4 +190,5 @@ fn main() {
   many_reasons()
   long_names()
   late_refusal()
+  many_other_names()
 }
