@@ -108,10 +108,10 @@ pub fn Signature.describe<Wanted: Owned + Shown>(self) -> Text {
 }
 
 fn parameter_text<Wanted: Owned + Shown>(parameter: Parameter<Wanted>) -> Text {
-  others = other_names_text(parameter)
+  names = if parameter.other_names.is_empty() { parameter.name } else { names_text(parameter) }
   label = match parameter.kind {
-    :required(passing) => "{passing_prefix(passing)}{parameter.name}{others}"
-    :defaulted(passing) => "{passing_prefix(passing)}{parameter.name}{others}?"
+    :required(passing) => "{passing_prefix(passing)}{names}"
+    :defaulted(passing) => "{passing_prefix(passing)}{names}?"
     :variadic => "*{parameter.name}"
     :named_variadic => "**{parameter.name}"
   }
@@ -119,10 +119,10 @@ fn parameter_text<Wanted: Owned + Shown>(parameter: Parameter<Wanted>) -> Text {
   "{label}: {parameter.wants}"
 }
 
-// Writes each other name that a parameter answers to, once, as in `|m|mins`.
-fn other_names_text<Wanted: Owned>(parameter: Parameter<Wanted>) -> Text {
-  if not parameter.kind.answers_to_name() { return "" }
-  var text = "", shown = Set<Text>()
+// Writes a parameter's own name, and each other that it answers to once, as in `minutes|m|mins`.
+fn names_text<Wanted: Owned>(parameter: Parameter<Wanted>) -> Text {
+  if not parameter.kind.answers_to_name() { return parameter.name }
+  var text = parameter.name, shown = Set<Text>()
   for other in parameter.other_names {
     if other != parameter.name and shown.add(other) { text.add("|{other}") }
   }
