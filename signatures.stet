@@ -165,7 +165,20 @@ pub fn Signature.new(
       }
 
       by_name[parameter.name] = at
-      for other in parameter.other_names {
+      for listed, other in parameter.other_names {
+        invariant every word, place in by_name {
+          place <= at and answers_to(parameters[place], word)
+        }
+
+        invariant every done in 0..at {
+          every word: Text {
+            if answers_to(parameters[done], word) { by_name.get(word) == done }
+          }
+        }
+
+        invariant by_name.get(parameter.name) == at
+        invariant every done in 0..listed { by_name.get(parameter.other_names[done]) == at }
+
         owner = by_name.get_or_insert(other, at)
         if owner != at { fail :duplicate_name(other, at, owner) }
       }
