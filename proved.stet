@@ -1,8 +1,12 @@
 // Laws about more than one call. This file is only here for its proofs, and users can't import it.
 import ./overloads {
   Argument, Candidate, Resolution, Signature, TieRule, beats, bind, compare, has_only_line_feeds,
-  is_better, outranks, resolve, resolve_with_subtypes, usual_tie_rules, Binding, Comparison,
+  is_better, outranks, resolve, resolve_with_subtypes, usual_tie_rules, Binding, Comparison, Fit,
+  Misfit, answers_to, belongs_to, fills_each, is_placement, is_reason, is_true_of, keeps_call_order,
+  starts_placement, times_used, uses_each_once,
 }
+
+part proofs/renaming
 
 // Says whether the signature at `at` is the winner.
 pub spec fn has_won(resolution: Resolution, at: Int) -> Bool {
@@ -123,6 +127,151 @@ pub fn resolve_with_subtypes_in_both_orders(
   }
 
   (before, after)
+}
+
+// Says whether two signatures, with a call to each, differ only in their names, and each named
+// argument means the same parameter in both. One that no parameter answers to keeps its name.
+pub spec fn is_renaming(
+  a: Signature<Int>,
+  a_call: [Argument<Int>],
+  b: Signature<Int>,
+  b_call: [Argument<Int>],
+) -> Bool {
+  a.priority == b.priority
+    and a.parameters.size == b.parameters.size
+    and a_call.size == b_call.size
+    and every p in 0..a.parameters.size {
+      a.parameters[p].kind == b.parameters[p].kind
+        and a.parameters[p].wants == b.parameters[p].wants
+    }
+    and every at in 0..a_call.size {
+      a_call[at].given == b_call[at].given
+        and means_the_same(a, a_call[at].name, b, b_call[at].name)
+    }
+}
+
+spec fn means_the_same(a: Signature<Int>, a_name: Text?, b: Signature<Int>, b_name: Text?) -> Bool {
+  x = a_name else return b_name is none
+  y = b_name else return false
+  a.parameters.size == b.parameters.size
+    and every p in 0..a.parameters.size {
+      answers_to(a.parameters[p], x) == answers_to(b.parameters[p], y)
+    }
+    and (x == y or any p in 0..a.parameters.size { answers_to(a.parameters[p], x) })
+}
+
+// Renaming changes neither a binding nor the reason why there's none.
+pub fn bind_under_both_names(
+  a: Signature<Int>,
+  a_call: [Argument<Int>],
+  b: Signature<Int>,
+  b_call: [Argument<Int>],
+  rank: fn(Int, Int) -> Int?,
+) -> (Fit, Fit) {
+  proved require is_renaming(a, a_call, b, b_call)
+  claim result.0 == bind(a, a_call, rank) and result.1 == bind(b, b_call, rank)
+  claim result.0 == result.1
+
+  before = bind(a, a_call, rank)
+  after = bind(b, b_call, rank)
+  proof renaming_keeps_placements(a, a_call, b, b_call)
+  proof renaming_keeps_placements(b, b_call, a, a_call)
+  match (before, after) {
+    (:fits(x), :fits(y)) => {
+      proof placements_agree(a, a_call, x.targets, y.targets, a_call.size)
+      prove x.targets == y.targets
+      proof targets_settle_sources(a, b, x, y)
+      prove x.ranks == y.ranks
+    }
+    (:misfit(x), :misfit(y)) => {
+      proof renaming_keeps_reason(b, b_call, a, a_call, y)
+      proof reasons_agree(a, a_call, x, y)
+      prove x == y
+    }
+    (:fits(x), :misfit(_)) => {
+      prove is_placement(b.parameters, b_call, x.targets)
+    }
+    (:misfit(_), :fits(y)) => {
+      prove is_placement(a.parameters, a_call, y.targets)
+    }
+  }
+
+  (before, after)
+}
+
+// So arguments that are passed by other names are bound as if they had used the parameters' own.
+pub fn bind_by_own_names_too(
+  signature: Signature<Int>,
+  typed: [Argument<Int>],
+  rewritten: [Argument<Int>],
+  rank: fn(Int, Int) -> Int?,
+) -> (Fit, Fit) {
+  proved require typed.size == rewritten.size
+  proved require every at, argument in typed {
+    rewritten[at].given == argument.given
+      and (rewritten[at].name == argument.name or any parameter in signature.parameters {
+        argument.name is some(word)
+          and answers_to(parameter, word)
+          and rewritten[at].name == parameter.name
+      })
+  }
+
+  claim result.0 == result.1
+
+  bind_under_both_names(signature, typed, signature, rewritten, rank)
+}
+
+// Says whether each signature in `b` is a renaming of the one in `a`.
+pub spec fn renames_each(
+  a: [Signature<Int>],
+  a_call: [Argument<Int>],
+  b: [Signature<Int>],
+  b_call: [Argument<Int>],
+) -> Bool {
+  a.size == b.size and every at in 0..a.size { is_renaming(a[at], a_call, b[at], b_call) }
+}
+
+// A candidate is neither better nor worse for the names by which its arguments reached it.
+pub fn compare_under_both_names(
+  a: [Signature<Int>],
+  a_call: [Argument<Int>],
+  b: [Signature<Int>],
+  b_call: [Argument<Int>],
+  rank: fn(Int, Int) -> Int?,
+  is_as_narrow: fn(Int, Int) -> Bool,
+  tie_rules: [TieRule],
+) -> (Comparison?, Comparison?) {
+  proved require a.size == 2, renames_each(a, a_call, b, b_call)
+  claim result.0 == result.1
+
+  _ = bind_under_both_names(a[0], a_call, b[0], b_call, rank)
+  _ = bind_under_both_names(a[1], a_call, b[1], b_call, rank)
+  (
+    compare(a[0], a[1], a_call, rank, is_as_narrow, tie_rules),
+    compare(b[0], b[1], b_call, rank, is_as_narrow, tie_rules),
+  )
+}
+
+// So renaming changes neither the winner nor the set of tied rivals.
+pub fn resolve_under_both_names(
+  a: [Signature<Int>],
+  a_call: [Argument<Int>],
+  b: [Signature<Int>],
+  b_call: [Argument<Int>],
+  rank: fn(Int, Int) -> Int?,
+  tie_rules: [TieRule],
+) -> (Resolution, Resolution) {
+  proved require renames_each(a, a_call, b, b_call)
+  claim every at in 0..a.size { has_won(result.0, at) == has_won(result.1, at) }
+  claim every at in 0..a.size { is_tied(result.0, at) == is_tied(result.1, at) }
+
+  for at in 0..a.size {
+    invariant every done in 0..at { bind(a[done], a_call, rank) == bind(b[done], b_call, rank) }
+
+    _ = bind_under_both_names(a[at], a_call, b[at], b_call, rank)
+  }
+
+  (resolve(a, a_call, rank, tie_rules), resolve(b, b_call, rank, tie_rules))
 }
 
 // With equal priorities and no list of tie rules, only the bindings decide.
