@@ -274,6 +274,76 @@ pub fn resolve_under_both_names(
   (resolve(a, a_call, rank, tie_rules), resolve(b, b_call, rank, tie_rules))
 }
 
+// Nor does it under a subtype test.
+pub fn resolve_with_subtypes_under_both_names(
+  a: [Signature<Int>],
+  a_call: [Argument<Int>],
+  b: [Signature<Int>],
+  b_call: [Argument<Int>],
+  rank: fn(Int, Int) -> Int?,
+  is_as_narrow: fn(Int, Int) -> Bool,
+  tie_rules: [TieRule],
+) -> (Resolution, Resolution) {
+  proved require renames_each(a, a_call, b, b_call)
+  claim every at in 0..a.size { has_won(result.0, at) == has_won(result.1, at) }
+
+  // No rival is lost. Undoing a renaming is a renaming too, so none is gained either.
+  claim every at in 0..a.size {
+    if is_tied(result.0, at) { is_tied(result.1, at) }
+  }
+
+  for at in 0..a.size {
+    invariant every done in 0..at { bind(a[done], a_call, rank) == bind(b[done], b_call, rank) }
+
+    _ = bind_under_both_names(a[at], a_call, b[at], b_call, rank)
+  }
+
+  prove every i in 0..a.size {
+    every j in 0..a.size {
+      if bind(a[i], a_call, rank) is :fits(x) and bind(a[j], a_call, rank) is :fits(y) {
+        beats(a[i], x, a[j], y, is_as_narrow, tie_rules)
+          == beats(b[i], x, b[j], y, is_as_narrow, tie_rules)
+      }
+    }
+  }
+
+  before = resolve_with_subtypes(a, a_call, rank, is_as_narrow, tie_rules)
+  after = resolve_with_subtypes(b, b_call, rank, is_as_narrow, tie_rules)
+  prove if before is :chosen(winner) { has_won(after, winner.signature) }
+  prove if after is :chosen(winner) { has_won(before, winner.signature) }
+  prove (before is :no_match(_)) == (after is :no_match(_))
+  :ambiguous(rivals) = before else return (before, after)
+  :ambiguous(others) = after else return (before, after)
+
+  // As under a shuffle, whatever beats a rival is beaten under either set of names.
+  prove every rival in rivals { is_tied(after, rival.signature) } by {
+    prove bind(b[rival.signature], b_call, rank) == :fits(rival.binding)
+    prove every leader in others {
+      if beats(
+        b[leader.signature],
+        leader.binding,
+        b[rival.signature],
+        rival.binding,
+        is_as_narrow,
+        tie_rules,
+      ) {
+        any third in b {
+          bind(third, b_call, rank) is :fits(fit)
+            and beats(third, fit, b[leader.signature], leader.binding, is_as_narrow, tie_rules)
+        }
+      }
+    } by {
+      prove bind(a[leader.signature], a_call, rank) == :fits(leader.binding)
+      prove any at, third in a {
+        bind(third, a_call, rank) is :fits(fit)
+          and beats(third, fit, a[leader.signature], leader.binding, is_as_narrow, tie_rules)
+      }
+    }
+  }
+
+  (before, after)
+}
+
 // With equal priorities and no list of tie rules, only the bindings decide.
 pub proof fn usual_rules_need_only_bindings(
   a: Signature<Int>,
