@@ -38,12 +38,13 @@ demo/main.stet is a chat bot that routes commands to their handlers. There an ar
 | A parameter that needs an argument | `required(name, type)` |
 | One that has a default, whose value you keep | `defaulted(name, type)` |
 | One that's only positional, or only named | Either of those, with `:by_position` or `:by_name` after the type |
+| One that answers to other names too | Either of those, ending in a list such as `other_names: ["m", "mins"]` |
 | One that collects the remaining positional arguments | `variadic(name, type)` |
 | One that collects the remaining named arguments | `named_variadic(name, type)` |
 | A signature | `Signature.new(name, parameters)`, or with `priority: 2` after those. A priority is any Int, and 0 unless you give one |
 | An argument | `positional(type)` or `named(name, type)` |
 
-`Signature.new` fails if two parameters answer to one name, or a variadic parameter leaves a later one with no way to get an argument. Its `BadSignature` is `:duplicate_name(name, parameter, earlier)` or `:unreachable(name, parameter)`. There `parameter` is the position of the first one at fault, from 0, and `earlier` is that of the one that already answers to the name.
+`Signature.new` fails if two parameters answer to one name, whether it's their own or not, or a variadic parameter leaves a later one with no way to get an argument. Its `BadSignature` is `:duplicate_name(name, parameter, earlier)` or `:unreachable(name, parameter)`. There `parameter` is the position of the first one at fault, from 0, and `earlier` is that of the one that already answers to the name.
 
 `resolve(signatures, arguments, rank)` returns one of three results. They refer to signatures, parameters and arguments by their positions in your lists, from 0.
 
@@ -63,6 +64,13 @@ An explanation is one line, plus one for each rival or each signature that doesn
 - Everything else is left as it is, including backslashes, text direction marks and markup. So two different names can look the same.
 
 That's only for display. Names are stored and compared exactly as you gave them, and a `BadSignature` holds the real one. If you print an `Argument` or a `Parameter` yourself, you get Stet's own form for a record, which leaves some of those characters in.
+
+## Other names
+`required("minutes", Type.int, other_names: ["m", "mins"])` answers to all three names, in that signature only. You may list any texts, and as many as you like. Listing one twice, or the parameter's own, adds nothing. On a parameter that can't be passed by name, they're ignored and aren't shown.
+
+A described signature shows each once, in your order, as in `remind(minutes|m|mins: int, named via|v?: text)`. A reason calls a parameter by its own name, and quotes an argument as it was typed.
+
+`Parameter` keeps the list as you gave it, in its field `other_names`. You can leave that out when you build the record, but a pattern has to list it or end in `..`.
 
 ## Subtypes, tie rules and asking why
 | To | Write |
@@ -87,10 +95,10 @@ Give `compare` the same test and tie rules that you resolved with. It returns no
 
 ## The rules
 **Binding** goes through the arguments from left to right, without looking at types.
-- A named argument goes to the parameter that answers to its name, or else to the named variadic one. A call can't repeat a name or fill an ordinary parameter twice.
+- A named argument goes to the parameter that answers to its name, as its own or an other name, or else to the named variadic one. A call can't repeat a name or fill an ordinary parameter twice.
 - A positional argument goes to the first parameter that accepts one and that no earlier argument filled. A variadic parameter never fills up, so those after it are passed by name.
 
-Each argument is then ranked against its parameter. The signatures that fit are the candidates.
+Each argument is then ranked against its parameter, whichever name it used. The signatures that fit are the candidates.
 
 **On one argument,** the lower rank is better. Ranks are never added up. Only if they're equal is the subtype test asked, both ways round, about the two parameters that get the argument. Yes both ways is level, yes one way makes the narrower better, and no both ways is unrelated. Without a test, equal ranks are level.
 
@@ -102,7 +110,7 @@ Each argument is then ranked against its parameter. The signatures that fit are 
 
 **The winner** has to beat every other candidate directly. If none does, the rivals are the candidates that nothing beats, and any that none of those beats. The second kind can only arise if your test doesn't chain.
 
-Binding takes time linear in the arguments and parameters. The number of comparisons is at worst quadratic in the candidates, and with a subtype test it always is: 5,000 tied rivals, or 5,000 candidates under a test, take about 0.1 s. Each comparison is linear in the arguments, the two signatures' parameters and your list of tie rules.
+Binding takes time linear in the arguments and parameters, however many other names those have. The number of comparisons is at worst quadratic in the candidates, and with a subtype test it always is: 5,000 tied rivals, or 5,000 candidates under a test, take about 0.1 s. Each comparison is linear in the arguments, the two signatures' parameters and your list of tie rules.
 
 ## What's proved
 The proofs are checked with Int as the representation of types, for any priorities and tie rules, and any ranking function and subtype test that have no side effects. Those about lines are also checked with Text, which can hold any character.
@@ -121,10 +129,14 @@ The proofs are checked with Int as the representation of types, for any prioriti
 - A binding uses each argument exactly once, and gives each ordinary parameter one argument or a default that it declared. A variadic parameter has its arguments in the call's order.
 - A call fits a signature exactly when the binding rules place its arguments, no required parameter is left out and no conversion is forbidden. The binding then has those places, and the ranks that your function gave.
 
+**Other names** (proved.stet)
+- In any one signature, replacing other names in a call by the parameters' own gives the same binding, or the same reason for not fitting.
+- If you change the names of parameters and arguments so that each argument still means the same parameter, and leave the names that no parameter answers to, you get the same winner, the same set of rivals and the same answer from `compare`, with or without a subtype test.
+
 **Refusals**
 - Each reason for not fitting is true of the call, with the right positions. It's about the leftmost argument with no place, or else the first missing parameter, or else the leftmost forbidden conversion.
 - So a parameter that answers to a name in the call is never `:missing`, and a signature with a `variadic` parameter never gives `:too_many`.
-- `Signature.new` fails exactly when a parameter answers to an earlier one's name, or is cut off by a variadic one. It gives the position and the name of the first such parameter, and says which of the two is wrong. For a repeated name, it also gives the position of the earlier parameter that answers to it. Otherwise it keeps your name, parameters and priority.
+- `Signature.new` fails exactly when a parameter answers to an earlier one's name, or is cut off by a variadic one. It gives the position of the first such parameter, and says which of the two is wrong. For one that's cut off, it gives its own name. For a repeat, it gives the first of its names that's taken, and the position of the earlier parameter that answers to that. Otherwise it keeps your name, parameters and priority.
 
 **Lines**
 - Whatever the names and types contain, an explanation has exactly one line feed for each rival or each signature that doesn't fit, and no other character that's listed above for escaping.
@@ -141,9 +153,10 @@ The proofs are checked with Int as the representation of types, for any prioriti
 
 ## What's only tested
 - What explanations say: that they name every rival, and the right signatures, parameters, arguments and tie rules. tests/explanations.tests compares them with a plain version on random calls, and tests/wording.tests and tests/comparison.tests have examples. tests/reading.tests checks, for names that need no escaping, that a reason points at just one parameter, that a missing one can be passed as it says, and that a refusal's text has the right numbers.
+- That a described signature shows the right other names, and a reason a parameter's own. tests/explanations.tests has random calls with those, and tests/other_names.tests has examples.
 - How each character is written, and that the others are kept. tests/explanations.tests tries every character, and random calls with any text in their names and types. tests/escaping.tests has examples.
 - The functions that make parameters and arguments, how often `rank` is called, when the subtype test is asked, that their failures reach you, that the signatures' order doesn't decide whether a call fails, and the demo.
 - That priority comes first if you list no tie rules.
-- Large inputs: test/large.stet resolves and explains 200,000 signatures, resolves 5,000 under a subtype test, resolves and compares calls with 200,000 arguments, refuses a signature with as many parameters, and escapes names of 6,000,000 characters. It fails if one takes over 10 s, which quadratic binding would.
+- Large inputs: test/large.stet resolves and explains 200,000 signatures, resolves 5,000 under a subtype test, resolves and compares calls with 200,000 arguments, refuses a signature with as many parameters, describes and binds as many other names, and escapes names of 6,000,000 characters. It fails if one takes over 10 s, which quadratic binding would.
 
-As a check on rules.stet, tests/model.tests compares results, comparisons and refusals with a second, plain statement of the rules. It tries small signatures and calls in every combination of kinds, and random larger ones with random priorities, tie rules and subtype tests.
+As a check on rules.stet, tests/model.tests compares results, comparisons and refusals with a second, plain statement of the rules. It tries small signatures and calls in every combination of kinds, and random larger ones with random priorities, tie rules, subtype tests and other names.
