@@ -146,6 +146,8 @@ fn place<Given: Owned, Wanted: Owned>(
     // Skipping these parameters for good is what keeps binding linear.
     invariant every p in 0..next { not is_open(parameters[p].kind, sources[p]) }
     invariant uses_each_once(sources, targets)
+
+    // Each argument so far has gone where the binding rules send it.
     invariant every done in 0..at {
       belongs_to(parameters, targets[..done], arguments[done].name, targets[done])
     }

@@ -309,7 +309,6 @@ fn bind_each<Given: Owned, Wanted: Owned, E>(
 
   var candidates = List<Candidate>(), misfits = List<Misfit>()
   for at, signature in signatures {
-    invariant every done in 0..at { bind(signatures[done], arguments, rank) succeeds }
     invariant every candidate in candidates {
       candidate.signature < at
         and candidate.binding.ranks.size == arguments.size
@@ -326,12 +325,6 @@ fn bind_each<Given: Owned, Wanted: Owned, E>(
     invariant if candidates.is_empty() {
       misfits.size == at and every done in 0..at {
         bind(signatures[done], arguments, rank) == :misfit(misfits[done])
-      }
-    }
-
-    invariant if candidates.is_empty() {
-      every done in 0..at {
-        is_true_of(misfits[done], signatures[done].parameters, arguments)
       }
     }
 

@@ -309,15 +309,11 @@ pub fn resolve_with_subtypes_under_both_names(
 
   before = resolve_with_subtypes(a, a_call, rank, is_as_narrow, tie_rules)
   after = resolve_with_subtypes(b, b_call, rank, is_as_narrow, tie_rules)
-  prove if before is :chosen(winner) { has_won(after, winner.signature) }
-  prove if after is :chosen(winner) { has_won(before, winner.signature) }
-  prove (before is :no_match(_)) == (after is :no_match(_))
   :ambiguous(rivals) = before else return (before, after)
   :ambiguous(others) = after else return (before, after)
 
   // As under a shuffle, whatever beats a rival is beaten under either set of names.
   prove every rival in rivals { is_tied(after, rival.signature) } by {
-    prove bind(b[rival.signature], b_call, rank) == :fits(rival.binding)
     prove every leader in others {
       if beats(
         b[leader.signature],

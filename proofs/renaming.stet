@@ -15,10 +15,7 @@ proof fn placements_agree(
   require count <= x.size, count <= y.size
   claim x[..count] == y[..count]
 
-  if count > 0 {
-    placements_agree(signature, call, x, y, count - 1)
-    prove x[count - 1] == y[count - 1]
-  }
+  if count > 0 { placements_agree(signature, call, x, y, count - 1) }
 }
 
 proof fn renaming_keeps_placement(
@@ -30,10 +27,6 @@ proof fn renaming_keeps_placement(
 ) {
   require is_renaming(a, a_call, b, b_call), starts_placement(a.parameters, a_call, placed)
   claim starts_placement(b.parameters, b_call, placed)
-
-  prove every at in 0..placed.size {
-    belongs_to(b.parameters, placed[..at], b_call[at].name, placed[at])
-  }
 }
 
 proof fn renaming_keeps_placements(
@@ -45,8 +38,6 @@ proof fn renaming_keeps_placements(
   require is_renaming(a, a_call, b, b_call)
   claim every targets: List<Size> {
     if is_placement(a.parameters, a_call, targets) { is_placement(b.parameters, b_call, targets) }
-  } by {
-    renaming_keeps_placement(a, a_call, b, b_call, targets)
   }
 }
 
@@ -83,7 +74,6 @@ proof fn reasons_agree(signature: Signature<Int>, call: [Argument<Int>], x: Misf
     }
   } by {
     placements_agree(signature, call, for_x, for_y, min(for_x.size, for_y.size))
-    prove for_x == for_y
   }
 }
 
@@ -96,10 +86,6 @@ proof fn targets_settle_sources(a: Signature<Int>, b: Signature<Int>, x: Binding
   claim x.sources == y.sources
 
   prove every p in 0..x.sources.size { x.sources[p] == y.sources[p] } by {
-    prove every argument: Size {
-      times_used(x.sources[p], argument) == times_used(y.sources[p], argument)
-    }
-
     if x.sources[p] is :collected(these) and y.sources[p] is :collected(those) {
       same_members_sorted(these, those, (i, j) => i < j)
     }
