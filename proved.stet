@@ -2,8 +2,8 @@
 import ./overloads {
   Argument, Candidate, Resolution, Signature, TieRule, beats, bind, compare, has_only_line_feeds,
   is_better, outranks, resolve, resolve_with_subtypes, usual_tie_rules, Binding, Comparison, Fit,
-  Misfit, answers_to, belongs_to, fills_each, is_placement, is_reason, is_true_of, keeps_call_order,
-  starts_placement, times_used, uses_each_once,
+  Misfit, answers_to, fills_each, is_placement, is_reason, is_true_of, keeps_call_order,
+  starts_placement, uses_each_once,
 }
 
 part proofs/renaming
