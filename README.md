@@ -63,7 +63,7 @@ An explanation is one line, plus one for each rival or each signature that doesn
 - Any other character from U+0000 to U+001F or from U+007F to U+009F, and U+2028 and U+2029, is written as in `\u{1b}`.
 - Everything else is left as it is, including backslashes, text direction marks and markup. So two different names can look the same.
 
-That's only for display. Names are stored and compared exactly as you gave them, and a `BadSignature` holds the real one. If you print an `Argument` or a `Parameter` yourself, you get Stet's own form for a record, which leaves some of those characters in.
+That's only for display. Names are stored and compared exactly as you gave them, and a `BadSignature` holds the real one. If you print a name yourself, from an `Argument` or a `Parameter`, the package doesn't escape it.
 
 ## Other names
 `required("minutes", Type.int, other_names: ["m", "mins"])` answers to all three names, in that signature only. You may list any texts, and as many as you like. Listing one twice, or the parameter's own, adds nothing. On a parameter that can't be passed by name, they're ignored and aren't shown.
@@ -113,13 +113,14 @@ Each argument is then ranked against its parameter, whichever name it used. The 
 Binding takes time linear in the arguments and parameters, however many other names those have. The number of comparisons is at worst quadratic in the candidates, and with a subtype test it always is: 5,000 tied rivals, or 5,000 candidates under a test, take about 0.1 s. Each comparison is linear in the arguments, the two signatures' parameters and your list of tie rules.
 
 ## What's proved
-The proofs are checked with Int as the representation of types, for any priorities and tie rules, and any ranking function and subtype test that have no side effects. Those about lines are also checked with Text, which can hold any character.
+The proofs cover any priorities, any list of tie rules, and any ranking function and subtype test that have no side effects. They're checked with Int as the representation of types, and those about lines also with Text, which can hold any character. "Beats" and the binding rules are as given under "The rules".
 
 **The choice**
 - There's a winner exactly when one signature fits and beats every other that does. It ranks at least as well on every argument.
-- An ambiguous result lists exactly the candidates that nothing beats and any that none of those beats, in order, and there are at least two. Without a subtype test, nothing beats any of them. There's no match only if no signature fits.
+- If some fit but none wins, you get two or more rivals, in the signatures' order. They're exactly the candidates that nothing beats, and any that none of those beats. Without a subtype test, nothing beats any rival.
+- You get `:no_match` only if no signature fits.
 - Shuffling the signatures changes neither the winner nor the set of rivals (proved.stet).
-- With equal priorities, no test and no list, one candidate beats another just as it did before there were any of those (proved.stet).
+- With the list `usual_tie_rules` and no subtype test, a tie in ranks and priority goes to fewer collected arguments, then fewer variadic parameters, then fewer defaults (proved.stet). That you get this list when you give none is only tested.
 
 **Asking why**
 - `compare` answers exactly when the call fits both signatures, and says that one wins exactly when it beats the other.
@@ -131,12 +132,13 @@ The proofs are checked with Int as the representation of types, for any prioriti
 
 **Other names** (proved.stet)
 - In any one signature, replacing other names in a call by the parameters' own gives the same binding, or the same reason for not fitting.
-- If you change the names of parameters and arguments so that each argument still means the same parameter, and leave the names that no parameter answers to, you get the same winner, the same set of rivals and the same answer from `compare`, with or without a subtype test.
+- Renaming parameters and arguments changes neither the winner, the rivals nor the answer from `compare`, so long as each argument still means the same parameter in every overload. If an overload has no parameter that answers to an argument's name, that argument has to keep its name, and stay unanswered there.
 
 **Refusals**
 - Each reason for not fitting is true of the call, with the right positions. It's about the leftmost argument with no place, or else the first missing parameter, or else the leftmost forbidden conversion.
 - So a parameter that answers to a name in the call is never `:missing`, and a signature with a `variadic` parameter never gives `:too_many`.
-- `Signature.new` fails exactly when a parameter answers to an earlier one's name, or is cut off by a variadic one. It gives the position of the first such parameter, and says which of the two is wrong. For one that's cut off, it gives its own name. For a repeat, it gives the first of its names that's taken, and the position of the earlier parameter that answers to that. Otherwise it keeps your name, parameters and priority.
+- `Signature.new` fails exactly when two parameters answer to one name, or a variadic parameter leaves a later one with no way to get an argument. Otherwise it keeps your name, parameters and priority.
+- Its refusal gives the position of the first parameter at fault, and the true fault. `:unreachable` has that parameter's own name. `:duplicate_name` has the first of its names that's taken, and the position of the earlier parameter that took it.
 
 **Lines**
 - Whatever the names and types contain, an explanation has exactly one line feed for each rival or each signature that doesn't fit, and no other character that's listed above for escaping.
@@ -156,7 +158,7 @@ The proofs are checked with Int as the representation of types, for any prioriti
 - That a described signature shows the right other names, and a reason a parameter's own. tests/explanations.tests has random calls with those, and tests/other_names.tests has examples.
 - How each character is written, and that the others are kept. tests/explanations.tests tries every character, and random calls with any text in their names and types. tests/escaping.tests has examples.
 - The functions that make parameters and arguments, how often `rank` is called, when the subtype test is asked, that their failures reach you, that the signatures' order doesn't decide whether a call fails, and the demo.
-- That priority comes first if you list no tie rules.
+- That all four tie rules apply if you give no list, with priority first.
 - Large inputs: test/large.stet resolves and explains 200,000 signatures, resolves 5,000 under a subtype test, resolves and compares calls with 200,000 arguments, refuses a signature with as many parameters, describes and binds as many other names, and escapes names of 6,000,000 characters. It fails if one takes over 10 s, which quadratic binding would.
 
 As a check on rules.stet, tests/model.tests compares results, comparisons and refusals with a second, plain statement of the rules. It tries small signatures and calls in every combination of kinds, and random larger ones with random priorities, tie rules, subtype tests and other names.
