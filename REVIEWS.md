@@ -19,3 +19,22 @@
 - README.md called the usual tie rules proved for a call with no list. The proof passes that list itself. With the default changed to `[]` in a copy, `stet prove` passed, and 12 tests failed.
 - README.md's rule on renaming didn't say that it has to hold in every overload. With `f(count|n)` and `f(n)`, the call `(n: …)` is ambiguous and `(count: …)` has a winner, as the ticket wants.
 - README.md and NOTES.md speak of printing a `Parameter` yourself. Once the package is installed, interpolating one or an `Argument` is a `not-printable` error, and only `trace` shows it. So that half of NOTES.md's first open question matters less than it reads.
+
+## 2027-01-06, at 9d6164e: no bug found
+
+The code is the same as in the review above, so I looked where that one didn't.
+
+**What I tried,** from programs that installed the package:
+- 60,000 calls against Python's own binding of real functions, some by other names. The same calls fit, and each parameter got the same arguments.
+- 6,000 calls with a planted winner or planted rivals, among worse candidates of the highest priority. Also all 512 subtype tests on three types, in every order and with three sets of priorities.
+- All of those again in JavaScript and WebAssembly builds, which gave the native build's answers byte for byte. Their time grew about linearly up to 400,000 names or signatures.
+- Programs written before other names, built against both versions: `required` passed as a function, constant signatures, parameters in a Set, and parameters saved as JSON and as bytes. Resolving is no slower than at 62554c6 or 57ecc65, within this machine's noise.
+- Types that are optional, `unique`, NaN or hold 100,000 members, a ranking function that resolves nested calls, 200 tasks that share one list of signatures, and changing a `Signature` from outside, which doesn't compile.
+- The demo, with messages that only look like commands.
+
+**For the owner to decide.** I saw each of these. None breaks a stated rule, unless the first does.
+1. A program that saves its `Parameter`s is affected by other names, even if it gives none. It compiles, and reads its old data. But its JSON gains `"other_names":[]`, `stet release` refuses it until `stet accept` is run, and its earlier build can't read the bytes that the new one writes. This belongs with NOTES.md's first open question, which doesn't mention saving.
+2. The demo can send a reminder to the wrong person. `remind 10 @ann call back via=sms` answers `In 10 minutes I'll tell you by sms: @ann call back`, since only the overload for yourself has `via`. That's the right choice by the rules, but people copy demos. It also answers `pay bakery -4` with `Paid $-4 to bakery`, and refuses `remind 5 read https://x.org/?a=b`, as the link is taken for a named argument.
+3. A name with a `|` in it reads as two names. One parameter named `a|b`, called with `(b: 0)`, gives `f(a|b: 0): no parameter can be passed by the name of argument 1 (b: 0)`. README.md does say that different names can look the same.
+4. An explanation quotes an argument in full on each line that blames it. One word of 100,000 ESC characters, refused by 500 overloads, gave 300 MB of text in 0.9 s. A bot has to limit what strangers type.
+5. The time for tied rivals is multiplied by the number of arguments, as README.md says. 1,000 identical variadic signatures with 1,000 arguments took 0.7 s, and 4,000 with 4,000 took 69 s. I don't think that a real call is so large.
