@@ -17,3 +17,20 @@ test "an ambiguous message runs no handler" {
 test "a message can't clear the terminal through its reply" {
   expect reply("dance \u{1b}[2J") == `Sorry, there are no overloads for the call (\u{1b}[2J)`
 }
+
+test "a reminder for someone else takes `via` too" {
+  message = each("remind 10 @ann call back via=sms", "remind via=sms 10 who=@ann call back")
+  expect reply(message) == "In 10 minutes I'll tell @ann by sms: call back"
+}
+
+test "a user who's only mentioned isn't reminded" {
+  expect reply("remind 10 call @ann via=sms") == "In 10 minutes I'll tell you by sms: call @ann"
+}
+
+test "a reminder that doesn't fit shows `via` in both overloads" {
+  expect reply("remind soon") == """
+    Sorry, no overload fits the call (soon):
+      remind(minutes: number, *text: word, named via?: word): argument 1 (soon) can't be converted to number for `minutes`
+      remind(minutes: number, who: user, *text: word, named via?: word): `who` needs an argument
+    """
+}
