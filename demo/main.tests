@@ -34,3 +34,34 @@ test "a reminder that doesn't fit shows `via` in both overloads" {
       remind(minutes: number, who: user, *text: word, named via?: word): `who` needs an argument
     """
 }
+
+// Every message of a command and up to four of these words.
+fn messages_of(command: Str, words: [Str]) -> List<List<Text>> {
+  var tails: List<List<Text>> = [[]]
+  for _ in 0..4 {
+    tails = [List<Text>()] + tails.flat_map(tail => words.map(word => tail + ["{word}"]))
+  }
+
+  tails.map(tail => ["{command}"] + tail)
+}
+
+// Who is told, going by the reply.
+fn who_is_reminded(message: [Text]) -> Text? {
+  answer = reply(message.join(" "))
+  ["In", _, "minutes", "I'll", "tell", who, ..] = answer.words().list() else return none
+  who.trim_suffix(":")
+}
+
+test "adding `via` anywhere in a reminder never changes who is reminded" {
+  via: Text = each("via=sms", "via=@eve", "via=7", "via=")
+  var reminded = Set<Text>()
+  for message in messages_of("remind", ["10", "-5", "minutes=3", "@ann", "who=@bo", "tea"]) {
+    who = who_is_reminded(message)
+    if who is some(name) { reminded.add(name) }
+    for at in 1..=message.size {
+      expect who_is_reminded(message[..at] + [via] + message[at..]) == who
+    }
+  }
+
+  expect reminded.keys().sorted() == ["@ann", "@bo", "you"]
+}
