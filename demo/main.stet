@@ -27,6 +27,8 @@ fn signature_of(handler: Handler) -> Signature<Wanted> {
       required("minutes", Wanted.number),
       required("who", Wanted.user),
       variadic("text", Wanted.word),
+      // Without this, a call with `via` would only fit the overload above, with the user as text.
+      defaulted("via", Wanted.word, :by_name),
     ])
     // These two overlap, to show an ambiguous call.
     :pay_amount =>
@@ -40,8 +42,10 @@ fn run(handler: Handler, values: [Text?]) -> Text {
   match (handler, values) {
     (:remind_me, [some(minutes), some(text), via]) =>
       "In {minutes} minutes I'll tell you by {via else "chat"}: {text}"
-    (:remind_other, [some(minutes), some(who), some(text)]) =>
+    (:remind_other, [some(minutes), some(who), some(text), none]) =>
       "In {minutes} minutes I'll tell {who}: {text}"
+    (:remind_other, [some(minutes), some(who), some(text), some(via)]) =>
+      "In {minutes} minutes I'll tell {who} by {via}: {text}"
     (:pay_amount, [some(shop), some(dollars)]) => "Paid ${dollars} to {shop}"
     (:pay_user, [some(who), some(gift)]) => "Sent {gift} to {who}"
     else => panic("the values don't match the handler's signature")
