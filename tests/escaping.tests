@@ -46,6 +46,29 @@ test "backslashes and letters outside ASCII are shown as they are" {
     == "the call (App\\User) means f(größe: App\\User)"
 }
 
+test "what a stranger types can't reverse a line" {
+  expect explained(unary("f", "a", "int"), named<Text>("x\u{202e}abc", "int")) == """
+    no overload fits the call (x\\u\{202e\}abc: int):
+      f(a: int): no parameter can be passed by the name of argument 1 (x\\u\{202e\}abc: int)
+    """
+}
+
+test "direction controls are escaped in each part of a signature, and only for display" {
+  wants = "\u{202a}T\u{200e}"
+  signature = Signature.new("f\u{61c}", [
+    required<Text>("a\u{200f}", wants, other_names: ["\u{2066}b\u{2069}"]),
+  ])
+
+  expect signature.describe() == `f\u{61c}(a\u{200f}|\u{2066}b\u{2069}: \u{202a}T\u{200e})`
+  expect bind(signature, [named<Text>("a\u{200f}", wants)], rank) is :fits(_)
+  expect bind(signature, [named<Text>("a", wants)], rank) == :misfit(:unknown_name(0))
+}
+
+test "Hebrew and Arabic letters, joiners and the controls' neighbors are shown as they are" {
+  name = "\u{5d0}\u{61b}\u{627}\u{200c}\u{200d}\u{2010}\u{202f}\u{2065}\u{206a}"
+  expect unary("f", name, "int").describe() == "f({name}: int)"
+}
+
 test "a refusal holds the real name, and shows it on one line" {
   twice = List.filled(2, required("a\nb", 0))
   expect Signature.new("f", twice) fails problem
