@@ -416,9 +416,16 @@ pub spec fn is_in_order(candidates: [Candidate]) -> Bool {
   }
 }
 
-// The characters of a text that could end its line or command a terminal, in order.
+// Says whether a character could end a line, command a terminal or change the direction of text.
+spec fn is_control(n: Int) -> Bool {
+  n <= 0x1f
+    or n is 0x7f..=0x9f | 0x2028 | 0x2029
+    or n is 0x61c | 0x200e | 0x200f | 0x202a..=0x202e | 0x2066..=0x2069
+}
+
+// A text's characters of that kind, in order.
 pub spec fn controls_in(text: [u8]) -> List<Int> {
-  utf8_chars(text).filter(n => n <= 0x1f or 0x7f <= n <= 0x9f or n == 0x2028 or n == 0x2029)
+  utf8_chars(text).filter(n => is_control(n))
 }
 
 // Says whether a text has exactly `count` line feeds, and no other such character.

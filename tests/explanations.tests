@@ -3,12 +3,16 @@ import overloads { Argument, BadSignature, Comparison, Misfit, Parameter, Resolu
 import random
 import ./model { Case }
 
+const direction_controls = [
+  0x61c, 0x200e, 0x200f, 0x202a, 0x202b, 0x202c, 0x202d, 0x202e, 0x2066, 0x2067, 0x2068, 0x2069,
+]
+
 fn plain_char(c: Char) -> Text {
   n = Int(c)
   if n == 10 { return `\n` }
   if n == 13 { return `\r` }
   if n == 9 { return `\t` }
-  is_listed = n < 32 or 127 <= n < 160 or n == 8232 or n == 8233
+  is_listed = n < 32 or 127 <= n < 160 or n == 8232 or n == 8233 or direction_controls.has(n)
   if is_listed { `\u{` + n.to_radix(16) + `}` } else { "{c}" }
 }
 
@@ -175,7 +179,7 @@ test "so are calls with any text in their names and types" (seed: u64, odd: Text
 }
 
 test "and a fixed sample, with each kind of character that's escaped" {
-  odd = each("\n", "\r\n", "\u{1b}[2J\t", "é\u{85}\\n\u{2029}😀")
+  odd = each("\n", "\r\n", "\u{1b}[2J\t", "é\u{85}\\n\u{2029}😀", "\u{61c}\u{200d}\u{202e}\u{2066}")
   var rng = random.new(1)
   for _ in 0..200 { expect_plain_wording_with(Case(edit rng), odd) }
 }
@@ -189,7 +193,7 @@ test "and calls with other names, with any text in those" (seed: u64, odd: Text)
   signatures = case.signatures.map(signature => Signature.new(signature.name, signature.parameters))
   expect_plain_wording_with(
     Case { signatures, arguments: case.arguments, table: case.table },
-    each(odd, "|\n\u{1b}\\n\u{2028}"),
+    each(odd, "|\n\u{1b}\\n\u{2028}", "\u{202e}"),
   )
 }
 
@@ -199,7 +203,7 @@ test "comparisons are worded as the plain version does, with any text in them" (
 ) {
   var rng = random.new(seed)
   case = Case.with_subtypes(edit rng)
-  (signatures, arguments) = with_odd_text(case, each(odd, "\n\u{1b}\\n\u{2028}"))
+  (signatures, arguments) = with_odd_text(case, each(odd, "\n\u{1b}\\n\u{2028}", "\u{202e}"))
   for at in 1..signatures.size {
     answer = case.compare(at - 1, at) else continue
     expect answer.explain(signatures[at - 1], signatures[at], arguments)
