@@ -22,7 +22,8 @@
 7. A refused signature tells me exactly which parameter is the first at fault.
 8. Whatever the names and types contain, an explanation is one line, plus one for each rival or each
    signature that doesn't fit. Apart from the line feeds between those, no text from the package
-   holds a character from U+0000 to U+001F or from U+007F to U+009F, or U+2028 or U+2029.
+   holds a character from U+0000 to U+001F or from U+007F to U+009F, or U+2028 or U+2029, or one of
+   the twelve direction controls: U+061C, U+200E, U+200F, U+202A to U+202E, and U+2066 to U+2069.
 9. When I ask why, I'm told that one wins exactly when it beats the other, and the argument or rule
    that's named is the true one.
 10. In any one signature, an argument that's passed by a parameter's other name is bound just as if

@@ -61,7 +61,8 @@ If your types can be printed, `resolution.explain(signatures, arguments)` puts a
 An explanation is one line, plus one for each rival or each signature that doesn't fit. Names and types are escaped there, and in a single reason, a comparison's words, `signature.describe()` and the text of a `BadSignature`:
 - A line feed is written as `\n`, a carriage return as `\r` and a tab as `\t`.
 - Any other character from U+0000 to U+001F or from U+007F to U+009F, and U+2028 and U+2029, is written as in `\u{1b}`.
-- Everything else is left as it is, including backslashes, text direction marks and markup. So two different names can look the same.
+- So are the twelve that control the direction of text: U+061C, U+200E, U+200F, U+202A to U+202E, and U+2066 to U+2069.
+- Everything else is left as it is, including backslashes, markup, Hebrew and Arabic letters, and the joiners U+200C and U+200D. So two different names can look the same.
 
 That's only for display. Names are stored and compared exactly as you gave them, and a `BadSignature` holds the real one. If you print a name yourself, from an `Argument` or a `Parameter`, the package doesn't escape it.
 

@@ -1,4 +1,5 @@
-// Keeps a text on one line, and free of the characters that command a terminal.
+// Keeps a text on one line, and free of the characters that command a terminal or change the
+// direction of text.
 
 part of overloads
 
@@ -25,9 +26,11 @@ fn escaped(take text: Text) -> Text {
   shown
 }
 
-// Char.is_unsafe_to_print would also catch direction marks, which are shown as they are.
+// Char.is_unsafe_to_print would also catch the code points that stand for a file name's invalid
+// bytes, which are shown as they are.
 fn needs_escape(c: Char) -> Bool {
   c is '\u{0}'..='\u{1f}' | '\u{7f}'..='\u{9f}' | '\u{2028}' | '\u{2029}'
+    or c is '\u{61c}' | '\u{200e}' | '\u{200f}' | '\u{202a}'..='\u{202e}' | '\u{2066}'..='\u{2069}'
 }
 
 proof fn controls_of_join(a: [u8], b: [u8]) {

@@ -424,9 +424,7 @@ spec fn is_control(n: Int) -> Bool {
 }
 
 // A text's characters of that kind, in order.
-pub spec fn controls_in(text: [u8]) -> List<Int> {
-  utf8_chars(text).filter(n => is_control(n))
-}
+pub spec fn controls_in(text: [u8]) -> List<Int> { utf8_chars(text).filter(n => is_control(n)) }
 
 // Says whether a text has exactly `count` line feeds, and no other such character.
 pub spec fn has_only_line_feeds(text: [u8], count: Int) -> Bool {
