@@ -36,6 +36,21 @@ pub fn compare<Given: Owned, Wanted: Owned, E>(
       == (bind(first, arguments, rank) is :fits(_) and bind(second, arguments, rank) is :fits(_))
   }
 
+  // It fails as trying either signature alone would, and as the first would if both do.
+  claim if bind(first, arguments, rank) fails alone {
+    fails failure and identical(failure, alone)
+  } else if bind(second, arguments, rank) fails alone {
+    fails failure and identical(failure, alone)
+  }
+
+  // Otherwise it fails exactly when the call fits both, and the subtype test fails on them.
+  claim if bind(first, arguments, rank) succeeds and bind(second, arguments, rank) succeeds {
+    fails
+      == (bind(first, arguments, rank) is :fits(a)
+        and bind(second, arguments, rank) is :fits(b)
+        and meets_failing_test(first, a, second, b, is_as_narrow))
+  }
+
   // The answer is true, and no earlier kind of answer applies.
   claim if succeeds
       and result is some(answer)
@@ -74,6 +89,7 @@ fn compare_fits<Wanted: Owned, E>(
   proved require is_fit_of(a, a_fit), is_fit_of(b, b_fit), a_fit.ranks.size == b_fit.ranks.size
   claim never panics
   claim terminates
+  claim fails == meets_failing_test(a, a_fit, b, b_fit, is_as_narrow)
   claim if succeeds {
     is_answer(result, a, a_fit, b, b_fit, is_as_narrow, tie_rules)
   }
@@ -86,6 +102,7 @@ fn compare_fits<Wanted: Owned, E>(
   var favors_a: Size? = none, favors_b: Size? = none
   for at, a_rank in a_fit.ranks {
     invariant is_related_up_to(a, a_fit, b, b_fit, is_as_narrow, at)
+    invariant every done in 0..at { not test_fails_on(a, a_fit, b, b_fit, is_as_narrow, done) }
     invariant if favors_a is some(gain) {
       gain < at and is_first_gain(a, a_fit, b, b_fit, is_as_narrow, gain)
     } else {

@@ -358,6 +358,38 @@ pub spec fn is_related_up_to<Wanted: Owned, E>(
   }
 }
 
+// Says whether the ranks are equal on the argument at `at`, and the subtype test fails there, one
+// way round or the other.
+spec fn test_fails_on<Wanted: Owned, E>(
+  a: Signature<Wanted>,
+  a_fit: Binding,
+  b: Signature<Wanted>,
+  b_fit: Binding,
+  is_as_narrow: fn(Wanted, Wanted) -> Bool fails E,
+  at: Int,
+) -> Bool {
+  a_target = a_fit.targets.get(at) else return false
+  b_target = b_fit.targets.get(at) else return false
+  x = a.parameters.get(a_target) else return false
+  y = b.parameters.get(b_target) else return false
+  a_fit.ranks.get(at) == b_fit.ranks.get(at)
+    and not (is_as_narrow(x.wants, y.wants) succeeds and is_as_narrow(y.wants, x.wants) succeeds)
+}
+
+// Says whether the subtype test fails on an argument, with the two related on all before it.
+pub spec fn meets_failing_test<Wanted: Owned, E>(
+  a: Signature<Wanted>,
+  a_fit: Binding,
+  b: Signature<Wanted>,
+  b_fit: Binding,
+  is_as_narrow: fn(Wanted, Wanted) -> Bool fails E,
+) -> Bool {
+  any at in 0..a_fit.ranks.size {
+    test_fails_on(a, a_fit, b, b_fit, is_as_narrow, at)
+      and is_related_up_to(a, a_fit, b, b_fit, is_as_narrow, at)
+  }
+}
+
 // Says whether `a` is better on the argument at `at`, and `b` is level or better on all before it.
 pub spec fn is_first_gain<Wanted: Owned, E>(
   a: Signature<Wanted>,

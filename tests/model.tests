@@ -548,6 +548,39 @@ test "any two signatures compare as the plain version does" (seed: u64, has_test
   }
 }
 
+data Forbidden { given: Int, wanted: Int }
+
+// How trying one signature fails, if the ranking function fails in place of forbidding.
+fn Case.plain_failure(self, at: Size) -> Forbidden? {
+  parameters = @signatures[at].parameters
+  _ = plain_bind(parameters, @arguments, @table) catch misfit {
+    :no_conversion(argument, parameter) = misfit else return none
+    return Forbidden { given: @arguments[argument].given, wanted: parameters[parameter].wants }
+  }
+
+  none
+}
+
+test "asking why fails as the plain version does, whether or not the other signature fits" (
+  seed: u64,
+) {
+  var rng = random.new(seed)
+  case = Case(edit rng)
+  for first, a in case.signatures {
+    for second, b in case.signatures {
+      expected = case.plain_failure(first) else case.plain_failure(second)
+      answer = overloads.compare(a, b, case.arguments, (given, wanted) => {
+        some(case.rank(given, wanted) else fail Forbidden { given, wanted })
+      }) catch failure {
+        expect expected == failure
+        continue
+      }
+
+      expect expected is none and answer == case.plain_compare(first, second)
+    }
+  }
+}
+
 test "random cases reach each kind of answer often, and not just on the first argument" {
   var rng = random.new(1), answers = List<Comparison?>()
   for _ in 0..1000 {
