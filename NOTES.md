@@ -29,7 +29,8 @@
 10. In any one signature, an argument that's passed by a parameter's other name is bound just as if
     it had used the parameter's own.
 11. A candidate is neither better nor worse for the name by which an argument reached it.
-12. In the demo, adding `via` to a reminder never changes who is reminded.
+12. Whether asking why fails never depends on the order of the two signatures.
+13. In the demo, adding `via` to a reminder never changes who is reminded.
 
 ## Other rules
 - A positional argument after a named one takes the first parameter that's still unfilled, so

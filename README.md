@@ -82,7 +82,7 @@ A described signature shows each once, in your order, as in `remind(minutes|m|mi
 
 `is_as_narrow(a, b)` says whether the parameter type `a` is at least as narrow as `b`. It has to give the same answer whenever it's asked about the same pair, but it needn't chain. It may fail, and then the call fails in the same way. `resolve_with_subtypes` compares every two candidates, so whether it fails doesn't depend on their order.
 
-Give `compare` the same test and tie rules that you resolved with. It returns none unless the call fits both signatures, and otherwise the first of these that applies. A `winner` is `:first` or `:second`, and each position is that of the leftmost such argument, from 0.
+Give `compare` the same test and tie rules that you resolved with. If `bind` would fail on either signature, it fails in the same way, with the first's failure if both would. Otherwise it returns none unless the call fits both signatures, and if it does, the first of these that applies. A `winner` is `:first` or `:second`, and each position is that of the leftmost such argument, from 0.
 
 | Answer | `answer.explain(first, second, arguments)` |
 |-|-|
@@ -124,8 +124,10 @@ The proofs cover any priorities, any list of tie rules, and any ranking function
 - With the list `usual_tie_rules` and no subtype test, a tie in ranks and priority goes to fewer collected arguments, then fewer variadic parameters, then fewer defaults (proved.stet). That you get this list when you give none is only tested.
 
 **Asking why**
-- `compare` answers exactly when the call fits both signatures, and says that one wins exactly when it beats the other.
+- Unless it fails, `compare` answers exactly when the call fits both signatures, and says that one wins exactly when it beats the other.
 - Its answer is the first that applies, with the leftmost such argument, or the first listed rule that separates the two.
+- If `bind` would fail on either signature, `compare` fails in the same way, with the first's failure if both would. Otherwise it only fails if your subtype test does.
+- Whether it fails doesn't depend on the order of the two signatures (proved.stet).
 
 **Bindings**
 - A binding uses each argument exactly once, and gives each ordinary parameter one argument or a default that it declared. A variadic parameter has its arguments in the call's order.
@@ -149,7 +151,7 @@ The proofs cover any priorities, any list of tie rules, and any ranking function
 - `resolve`, `resolve_with_subtypes`, `compare`, `bind` and `Signature.new` always finish, and never panic.
 - The same goes for `explain`, of a resolution, a comparison or one reason, when it's given what was resolved or compared (proved.stet). Your program doesn't inherit that proof, so under `must not panic` it can call `resolve` but not `explain`.
 
-**Where the proofs stop.** They say nothing of a call in which memory runs out, or your ranking function or subtype test panics or never returns. If one of those fails, there's no result for them to describe. They don't cover the code that prints your own types, or what an explanation says on its lines. rules.stet defines the terms that the claims use, so they're only as right as it is.
+**Where the proofs stop.** They say nothing of a call in which memory runs out, or your ranking function or subtype test panics or never returns. If one of those fails, they only say what `compare` does. They don't cover the code that prints your own types, or what an explanation says on its lines. rules.stet defines the terms that the claims use, so they're only as right as it is.
 
 ## What's checked at run time
 `explain` checks each position against the lists that it's given, and panics if one is out of range. It checks nothing else, so with other lists that are long enough, it blames or names the wrong signatures without warning.
@@ -158,7 +160,7 @@ The proofs cover any priorities, any list of tie rules, and any ranking function
 - What explanations say: that they name every rival, and the right signatures, parameters, arguments and tie rules. tests/explanations.tests compares them with a plain version on random calls, and tests/wording.tests and tests/comparison.tests have examples. tests/reading.tests checks, for names that need no escaping, that a reason points at just one parameter, that a missing one can be passed as it says, and that a refusal's text has the right numbers.
 - That a described signature shows the right other names, and a reason a parameter's own. tests/explanations.tests has random calls with those, and tests/other_names.tests has examples.
 - How each character is written, and that the others are kept. tests/explanations.tests tries every character, and random calls with any text in their names and types. tests/escaping.tests has examples.
-- The functions that make parameters and arguments, how often `rank` is called, when the subtype test is asked, that their failures reach you, that the signatures' order doesn't decide whether a call fails, and the demo.
+- The functions that make parameters and arguments, how often `rank` is called, when the subtype test is asked, that their failures reach you from `bind` and from resolving, that the signatures' order doesn't decide whether resolving fails, and the demo.
 - That all four tie rules apply if you give no list, with priority first.
 - Large inputs: test/large.stet resolves and explains 200,000 signatures, resolves 5,000 under a subtype test, resolves and compares calls with 200,000 arguments, refuses a signature with as many parameters, describes and binds as many other names, and escapes names of 6,000,000 characters. It fails if one takes over 10 s, which quadratic binding would.
 

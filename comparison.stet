@@ -20,7 +20,8 @@ pub fn Comparison.winner(self) -> Side? {
 }
 
 // Says how two signatures compare, or returns none if the call doesn't fit both. To learn why a
-// call was resolved as it was, pass the same `rank`, subtype test and tie rules.
+// call was resolved as it was, pass the same `rank`, subtype test and tie rules. If `rank` fails
+// on either signature, so does this call.
 pub fn compare<Given: Owned, Wanted: Owned, E>(
   first: Signature<Wanted>,
   second: Signature<Wanted>,
@@ -68,8 +69,9 @@ pub fn compare<Given: Owned, Wanted: Owned, E>(
       and (answer.winner() == :second) == beats(second, b, first, a, is_as_narrow, tie_rules)
   }
 
-  :fits(first_fit) = bind(first, arguments, rank) else return none
-  :fits(second_fit) = bind(second, arguments, rank) else return none
+  // The second is tried even if the first doesn't fit, since `rank` may fail on it.
+  fits = (bind(first, arguments, rank), bind(second, arguments, rank))
+  (:fits(first_fit), :fits(second_fit)) = fits else return none
   compare_fits(first, first_fit, second, second_fit, is_as_narrow, tie_rules)
 }
 
