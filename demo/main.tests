@@ -65,3 +65,19 @@ test "adding `via` anywhere in a reminder never changes who is reminded" {
 
   expect reminded.keys().sorted() == ["@ann", "@bo", "you"]
 }
+
+test reply {
+  "pay bakery -4"       => "Sorry, `dollars` can't be negative"
+  "remind -5 tea"       => "Sorry, `minutes` can't be negative"
+  "remind -5 @ann tea"  => "Sorry, `minutes` can't be negative"
+  "pay bakery 0"        => "Paid $0 to bakery"
+  "remind 5 -4 degrees" => "In 5 minutes I'll tell you by chat: -4 degrees"
+}
+
+test "a negative number doesn't settle an ambiguous message" {
+  expect reply("pay @ann -4") == """
+    Sorry, the call (@ann, -4) is ambiguous between:
+      pay(shop: word, dollars: number)
+      pay(who: user, gift: word)
+    """
+}
