@@ -72,6 +72,9 @@ test reply {
   "remind -5 @ann tea"  => "Sorry, `minutes` can't be negative"
   "pay bakery 0"        => "Paid $0 to bakery"
   "remind 5 -4 degrees" => "In 5 minutes I'll tell you by chat: -4 degrees"
+  "pay bakery -0"       => "Paid $-0 to bakery"
+  "pay -4 5"            => "Paid $5 to -4"
+  "pay @ann gift=-4"    => "Sent -4 to @ann"
 }
 
 test "a negative number doesn't settle an ambiguous message" {
@@ -80,4 +83,31 @@ test "a negative number doesn't settle an ambiguous message" {
       pay(shop: word, dollars: number)
       pay(who: user, gift: word)
     """
+}
+
+// A message that fits this handler, with `number` for each number and for each word.
+fn message_for(handler: Handler, number: Str, by_name: Bool) -> Text {
+  signature = signature_of(handler)
+  words = signature.parameters.map(parameter => {
+    value = if parameter.wants == :user { "@ann" } else { number }
+    is_named = parameter.kind is :required(:by_name) | :defaulted(:by_name)
+      or (by_name and parameter.kind is not :variadic)
+    if is_named { "{parameter.name}={value}" } else { "{value}" }
+  })
+
+  "{signature.name} {words.join(" ")}"
+}
+
+test "every handler refuses a number below 0, and treats all others alike" (drawn: Int) {
+  handler = each(Handler.all)
+  n = each(drawn, Int.min_value(), -1, 0, Int.max_value())
+  by_name = each(false, true)
+  answer = reply(message_for(handler, "{n}", by_name))
+  amount = signature_of(handler).parameters.first_where(parameter => parameter.wants == :number)
+  if n < 0 and amount is some(parameter) {
+    expect answer == "Sorry, `{parameter.name}` can't be negative"
+  } else {
+    expect not answer.contains("negative")
+    expect answer == reply(message_for(handler, "777", by_name)).replace("777", "{n}")
+  }
 }
