@@ -57,3 +57,6 @@
 - A reason calls a parameter by its own name. It gives the number too if that's another's own name,
   but not if it's only among another's other names, or the two only look alike once they're escaped.
   If a missing parameter can only be passed by position, or only by name, it says which.
+- The demo refuses a command whose `dollars` or `minutes` is below 0, once it has been chosen, so the
+  sign plays no part in the choice. Zero is allowed, even as `-0`, and is repeated as it was typed.
+- In the demo, a reminder for someone else only says how it'll be sent if it was given `via`.

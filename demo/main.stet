@@ -78,7 +78,16 @@ fn reply(message: Str) -> Text {
 
   resolution = overloads.resolve(signatures, arguments, rank)
   :chosen(winner) = resolution else return "Sorry, {resolution.explain(signatures, arguments)}"
-  run(handlers[winner.signature], values_of(winner.binding, arguments))
+  values = values_of(winner.binding, arguments)
+
+  // If `rank` forbade a negative number, "pay @ann -4" would be taken for a gift.
+  for at, parameter in signatures[winner.signature].parameters {
+    if parameter.wants == :number and values[at]?.to_int() is some(number) and number < 0 {
+      return "Sorry, `{parameter.name}` can't be negative"
+    }
+  }
+
+  run(handlers[winner.signature], values)
 }
 
 const sample_chat: List<Text> = [
