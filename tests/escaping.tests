@@ -75,3 +75,10 @@ test "a refusal holds the real name, and shows it on one line" {
     and problem == :duplicate_name("a\nb", 1, 0)
     and "{problem}" == "parameters 1 and 2 are both named `a\\nb`"
 }
+
+test "a refusal's name can't reverse its text" {
+  twice = List.filled(2, required("a\u{202e}", 0))
+  expect Signature.new("f", twice) fails problem
+    and problem == :duplicate_name("a\u{202e}", 1, 0)
+    and "{problem}" == "parameters 1 and 2 both answer to `a\\u\{202e\}`"
+}

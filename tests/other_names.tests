@@ -175,6 +175,16 @@ test "two parameters can't answer to one name, whether it's their own or not" {
     and "{problem}" == "parameters 1 and 2 are both named `n`"
 }
 
+test "a refusal has the same words for an own name and an other name" {
+  minutes = required("minutes", 0, other_names: ["m"])
+  month = required("month", 0, other_names: ["m"])
+  m = required("m", 0)
+  (earlier, later) = each((minutes, month), (minutes, m), (m, m))
+  expect Signature.new("f", [earlier, later]) fails problem
+    and problem == :duplicate_name("m", 1, 0)
+    and "{problem}" == "parameters 1 and 2 both answer to `m`"
+}
+
 test "a refusal gives the first of a parameter's names that's taken" {
   earlier: List<Parameter<Int>> = [required("a", 0), required("b", 0)]
   expect Signature.new(
