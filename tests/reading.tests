@@ -85,3 +85,31 @@ test "a refusal's numbers point at the first fault, even if every parameter has 
     }
   }
 }
+
+test "a refusal quotes a parameter's own name, unless it says truly that it answers to the name" {
+  name_lists: List<List<Text>> = [["a"], ["b"], ["a", "b"], ["a", "c"], ["b", "c"]]
+  choices = kinds.flat_map(kind => name_lists.map(names => Parameter {
+    name: names[0],
+    wants: 0,
+    kind,
+    other_names: names[1..],
+  }))
+
+  for parameters in lists_of(choices, 3) {
+    _ = Signature.new("f", parameters) catch problem {
+      words = "{problem}"
+      name = words.split('`').get(1) else panic("a refusal should quote a name")
+      for number in words.words().filter_map(word => word.to_int()) {
+        parameter = parameters[number - 1]
+        if words.contains("answer to") {
+          expect bind(Signature.new("f", [parameter]), [named(name, 0)], (_, _) => 0) is :fits(fit)
+            and fit.sources == [:argument(0)]
+        } else {
+          expect parameter.name == name
+        }
+      }
+
+      continue
+    }
+  }
+}
