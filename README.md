@@ -44,7 +44,7 @@ demo/main.stet is a chat bot that routes commands to their handlers. There an ar
 | A signature | `Signature.new(name, parameters)`, or with `priority: 2` after those. A priority is any Int, and 0 unless you give one |
 | An argument | `positional(type)` or `named(name, type)` |
 
-`Signature.new` fails if two parameters answer to one name, whether it's their own or not, or a variadic parameter leaves a later one with no way to get an argument. Its `BadSignature` is `:duplicate_name(name, parameter, earlier)` or `:unreachable(name, parameter)`. There `parameter` is the position of the first one at fault, from 0, and `earlier` is that of the one that already answers to the name.
+`Signature.new` fails if two parameters answer to one name, whether it's their own or not, or a variadic parameter leaves a later one with no way to get an argument. Its `BadSignature` is `:duplicate_name(name, parameter, earlier)` or `:unreachable(name, parameter)`. There `parameter` is the position of the first one at fault, from 0, and `earlier` is that of the one that already answers to the name. For any repeated name, own or other, its text is as in ``parameters 1 and 2 both answer to `m` ``.
 
 `resolve(signatures, arguments, rank)` returns one of three results. They refer to signatures, parameters and arguments by their positions in your lists, from 0.
 

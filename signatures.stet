@@ -86,7 +86,7 @@ pub type Signature<Wanted: Owned> {
   }
 
 // Why a list of parameters isn't a signature. Each case holds the position of the first parameter
-// that's at fault, and its name.
+// that's at fault, and one of its names.
 pub type BadSignature =
   // The parameter at `earlier` answers to this name too. It may be an other name of either.
   | duplicate_name(name: Text, parameter: Size, earlier: Size)
@@ -99,7 +99,7 @@ BadSignature is Shown {
 
     escaped(match self {
       :duplicate_name(name, at, earlier) =>
-        "parameters {earlier + 1} and {at + 1} are both named `{name}`"
+        "parameters {earlier + 1} and {at + 1} both answer to `{name}`"
       :unreachable(name, at) =>
         "no argument can reach parameter {at + 1} (`{name}`), as it follows a variadic parameter"
     })

@@ -73,7 +73,7 @@ test "a refusal holds the real name, and shows it on one line" {
   twice = List.filled(2, required("a\nb", 0))
   expect Signature.new("f", twice) fails problem
     and problem == :duplicate_name("a\nb", 1, 0)
-    and "{problem}" == "parameters 1 and 2 are both named `a\\nb`"
+    and "{problem}" == "parameters 1 and 2 both answer to `a\\nb`"
 }
 
 test "a refusal's name can't reverse its text" {

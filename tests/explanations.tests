@@ -213,7 +213,7 @@ test "comparisons are worded as the plain version does, with any text in them" (
 
 test "a refusal's name is written as the plain version does" (name: Text) {
   expect "{BadSignature.duplicate_name(name, 1, 0)}"
-    == "parameters 1 and 2 are both named `{plain(name)}`"
+    == "parameters 1 and 2 both answer to `{plain(name)}`"
   expect "{BadSignature.unreachable(name, 1)}"
     == "no argument can reach parameter 2 (`{plain(name)}`), as it follows a variadic parameter"
 }

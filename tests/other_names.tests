@@ -172,7 +172,7 @@ test "two parameters can't answer to one name, whether it's their own or not" {
   later = each(own, defaulted("b", 0, :by_name, other_names: ["b", "n"]))
   expect Signature.new("f", [earlier, later]) fails problem
     and problem == :duplicate_name("n", 1, 0)
-    and "{problem}" == "parameters 1 and 2 are both named `n`"
+    and "{problem}" == "parameters 1 and 2 both answer to `n`"
 }
 
 test "a refusal has the same words for an own name and an other name" {

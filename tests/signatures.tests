@@ -72,5 +72,5 @@ test "a refusal says which two parameters answer to one name" {
   ])
 
   expect problem == :duplicate_name("a", 3, 1)
-  expect "{problem}" == "parameters 2 and 4 are both named `a`"
+  expect "{problem}" == "parameters 2 and 4 both answer to `a`"
 }

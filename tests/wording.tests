@@ -115,7 +115,7 @@ expect explained([], []) == "there are no overloads for the call ()"
 
 test "a refused signature says which parameter is at fault" {
   expect "{overloads.BadSignature.duplicate_name("a", 4, 0)}"
-    == "parameters 1 and 5 are both named `a`"
+    == "parameters 1 and 5 both answer to `a`"
   expect "{overloads.BadSignature.unreachable("a", 4)}"
     == "no argument can reach parameter 5 (`a`), as it follows a variadic parameter"
 }
