@@ -1,13 +1,7 @@
 # Notes
 
 ## Open questions
-- Does "compiles as it is" cover a program that takes a `Parameter` apart? Other names are a new
-  field of that record, with a default, so building one works as before. But a pattern that lists
-  all three old fields now needs a `..`, and a `Parameter` that I print myself shows the new field.
-  The alternative is to declare other names apart from their parameters.
-- What if two parameters of one signature answer to the same name, and it's an other name of one or
-  both? Here the signature is refused, as it is for two own names and in the same words, since an
-  argument by that name could mean either.
+None.
 
 ## Rules that must always hold
 1. The overload that I get ranks at least as well as every other one that fits, on every argument,
@@ -47,6 +41,7 @@
 - Names are compared byte for byte. Parameters that can't be passed by name may share one.
 - A variadic parameter can't be passed by name. Its names, like those of a parameter that's only
   positional, are free for another parameter to answer to, or a named variadic one to collect.
+- A saved `Parameter` includes its list of other names, even an empty one.
 - A call that uses two of one parameter's names gives it twice.
 - If several of a parameter's names are taken, the refusal gives the first: its own, and then its
   other names in my order.
@@ -59,4 +54,5 @@
   If a missing parameter can only be passed by position, or only by name, it says which.
 - The demo refuses a command whose `dollars` or `minutes` is below 0, once it has been chosen, so the
   sign plays no part in the choice. Zero is allowed, even as `-0`, and is repeated as it was typed.
+- In the demo, a number has to fit in an Int, or it's just a word. So -2^63 is one, and 2^63 isn't.
 - In the demo, a reminder for someone else only says how it'll be sent if it was given `via`.

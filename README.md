@@ -30,7 +30,7 @@ fn main() {
 }
 ```
 
-demo/main.stet is a chat bot that routes commands to their handlers. There an argument is the word that was typed, since arguments and parameters needn't use the same representation.
+demo/main.stet is a chat bot that routes commands to their handlers. There an argument is the word that was typed, since arguments and parameters needn't use the same representation. It takes any word with `=` in it for a named argument, even a link.
 
 ## The interface
 | To declare | Write |
@@ -66,10 +66,12 @@ An explanation is one line, plus one for each rival or each signature that doesn
 
 That's only for display. Names are stored and compared exactly as you gave them, and a `BadSignature` holds the real one. If you print a name yourself, from an `Argument` or a `Parameter`, the package doesn't escape it.
 
+An explanation quotes an argument in full on each line that blames it, so a bot should limit what strangers type.
+
 ## Other names
 `required("minutes", Type.int, other_names: ["m", "mins"])` answers to all three names, in that signature only. You may list any texts, and as many as you like. Listing one twice, or the parameter's own, adds nothing. On a parameter that can't be passed by name, they're ignored and aren't shown.
 
-A described signature shows each once, in your order, as in `remind(minutes|m|mins: int, named via|v?: text)`. A reason calls a parameter by its own name, and quotes an argument as it was typed.
+A described signature shows each once, in your order, as in `remind(minutes|m|mins: int, named via|v?: text)`. A reason calls a parameter by its own name, and quotes an argument as it was typed. A `|` inside a name is shown as it is, so that name reads as two.
 
 `Parameter` keeps the list as you gave it, in its field `other_names`. You can leave that out when you build the record, but a pattern has to list it or end in `..`.
 
@@ -157,10 +159,11 @@ The proofs cover any priorities, any list of tie rules, and any ranking function
 `explain` checks each position against the lists that it's given, and panics if one is out of range. It checks nothing else, so with other lists that are long enough, it blames or names the wrong signatures without warning.
 
 ## What's only tested
-- What explanations say: that they name every rival, and the right signatures, parameters, arguments and tie rules. tests/explanations.tests compares them with a plain version on random calls, and tests/wording.tests and tests/comparison.tests have examples. tests/reading.tests checks, for names that need no escaping, that a reason points at just one parameter, that a missing one can be passed as it says, and that a refusal's text has the right numbers.
+- What explanations say: that they name every rival, and the right signatures, parameters, arguments and tie rules. tests/explanations.tests compares them with a plain version on random calls, and tests/wording.tests and tests/comparison.tests have examples. tests/reading.tests checks, for names that need no escaping, that a reason points at just one parameter, that a missing one can be passed as it says, and that a refusal's text has the right numbers and is true of the name that it quotes.
 - That a described signature shows the right other names, and a reason a parameter's own. tests/explanations.tests has random calls with those, and tests/other_names.tests has examples.
 - How each character is written, and that the others are kept. tests/explanations.tests tries every character, and random calls with any text in their names and types. tests/escaping.tests has examples.
-- The functions that make parameters and arguments, how often `rank` is called, when the subtype test is asked, that their failures reach you from `bind` and from resolving, that the signatures' order doesn't decide whether resolving fails, and the demo.
+- The functions that make parameters and arguments, how often `rank` is called, when the subtype test is asked, that their failures reach you from `bind` and from resolving, and that the signatures' order doesn't decide whether resolving fails.
+- The demo, including that adding `via` never changes who is reminded, and that it refuses negative `dollars` and `minutes`.
 - That all four tie rules apply if you give no list, with priority first.
 - Large inputs: test/large.stet resolves and explains 200,000 signatures, resolves 5,000 under a subtype test, resolves and compares calls with 200,000 arguments, refuses a signature with as many parameters, describes and binds as many other names, and escapes names of 6,000,000 characters. It fails if one takes over 10 s, which quadratic binding would.
 
