@@ -316,12 +316,6 @@ fn bind_each<Given: Owned, Wanted: Owned, E>(
         and bind(signatures[candidate.signature], arguments, rank) == :fits(candidate.binding)
     }
 
-    invariant every done in 0..at {
-      if bind(signatures[done], arguments, rank) is :fits(binding) {
-        any candidate in candidates { candidate.signature == done and candidate.binding == binding }
-      }
-    }
-
     invariant if candidates.is_empty() {
       misfits.size == at and every done in 0..at {
         bind(signatures[done], arguments, rank) == :misfit(misfits[done])

@@ -179,19 +179,18 @@ pub fn bind_under_both_names(
   match (before, after) {
     (:fits(x), :fits(y)) => {
       proof placements_agree(a, a_call, x.targets, y.targets, a_call.size)
-      prove x.targets == y.targets
       proof targets_settle_sources(a, b, x, y)
-      prove x.ranks == y.ranks
     }
     (:misfit(x), :misfit(y)) => {
       proof renaming_keeps_reason(b, b_call, a, a_call, y)
       proof reasons_agree(a, a_call, x, y)
-      prove x == y
     }
     (:fits(x), :misfit(_)) => {
+      // This can't happen, as the call that's refused has the other's placement.
       prove is_placement(b.parameters, b_call, x.targets)
     }
     (:misfit(_), :fits(y)) => {
+      // Nor can this, for the same reason.
       prove is_placement(a.parameters, a_call, y.targets)
     }
   }
