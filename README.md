@@ -116,7 +116,7 @@ Each argument is then ranked against its parameter, whichever name it used. The 
 Binding takes time linear in the arguments and parameters, however many other names those have. The number of comparisons is at worst quadratic in the candidates, and with a subtype test it always is: 5,000 tied rivals, or 5,000 candidates under a test, take about 0.1 s. Each comparison is linear in the arguments, the two signatures' parameters and your list of tie rules.
 
 ## What's proved
-The proofs cover any priorities, any list of tie rules, and any ranking function and subtype test that have no side effects. They're checked with Int as the representation of types, and those about lines also with Text, which can hold any character. "Beats" and the binding rules are as given under "The rules".
+The proofs cover any priorities, any list of tie rules, and any ranking function and subtype test that have no side effects. They're checked with Int as the representation of types, and those about lines also with Text, which can hold any character. Those about failures are checked with a record that holds an Int as the failure. "Beats" and the binding rules are as given under "The rules".
 
 **The choice**
 - There's a winner exactly when one signature fits and beats every other that does. It ranks at least as well on every argument.
