@@ -1,13 +1,10 @@
-import overloads { Argument, Parameter, defaulted, named, required, resolve, variadic }
+import overloads { Argument, Parameter, Resolution, defaulted, named, required, resolve, variadic }
 import ./numbers { Type, by_position, f, rank }
+import ./outcomes { best }
 
-// The positions of the winner or the tied rivals.
-fn best(signatures: [List<Parameter<Type>>], arguments: [Argument<Type>]) -> List<Size> {
-  match resolve(signatures.map(parameters => f(parameters)), arguments, rank) {
-    :chosen(winner) => [winner.signature]
-    :ambiguous(rivals) => rivals.map(rival => rival.signature)
-    :no_match(_) => []
-  }
+// Resolves a call against one signature for each list of parameters.
+fn resolved(lists: [List<Parameter<Type>>], arguments: [Argument<Type>]) -> Resolution {
+  resolve(lists.map(parameters => f(parameters)), arguments, rank)
 }
 
 fn pair(a: Type, b: Type) -> List<Parameter<Type>> { [required("a", a), required("b", b)] }
@@ -20,26 +17,29 @@ test "the closest overload wins, with its binding" {
 }
 
 test "a large gain on one argument doesn't pay for a small loss on another" {
-  expect best([pair(:int, :object), pair(:long, :int)], by_position([:int, :int])) == [0, 1]
+  expect best(resolved([pair(:int, :object), pair(:long, :int)], by_position([:int, :int])))
+    == [0, 1]
 }
 
 test "a later overload can beat two that were tied" {
   signatures = [pair(:int, :long), pair(:long, :int), pair(:int, :int)]
-  expect best(signatures, by_position([:int, :int])) == [2]
+  expect best(resolved(signatures, by_position([:int, :int]))) == [2]
 }
 
 test "a candidate that any other beats isn't among the rivals" {
   signatures = [pair(:int, :object), pair(:long, :int), pair(:long, :long), pair(:int, :long)]
-  expect best(signatures, by_position([:int, :int])) == [1, 3]
+  expect best(resolved(signatures, by_position([:int, :int]))) == [1, 3]
 }
 
 test "identical overloads are ambiguous" {
-  expect best([pair(:int, :int), pair(:int, :int)], by_position([:int, :int])) == [0, 1]
+  expect best(resolved([pair(:int, :int), pair(:int, :int)], by_position([:int, :int]))) == [0, 1]
 }
 
 test "ranks are compared by argument, wherever each signature puts its parameter" {
   swapped = [required("b", Type.long), required("a", Type.int)]
-  expect best([pair(:int, :object), swapped], [named("a", Type.int), named("b", Type.int)]) == [1]
+  expect best(
+    resolved([pair(:int, :object), swapped], [named("a", Type.int), named("b", Type.int)])
+  ) == [1]
 }
 
 test "any Int is a rank" {
@@ -69,22 +69,24 @@ test "on equal ranks, fewer collected arguments win, then fewer variadics, then 
   ]
 
   count = each(1..=worst_first.size)
-  expect best(worst_first[..count], by_position([:int])) == [count - 1]
-  expect best(worst_first[..count].reversed(), by_position([:int])) == [0]
+  expect best(resolved(worst_first[..count], by_position([:int]))) == [count - 1]
+  expect best(resolved(worst_first[..count].reversed(), by_position([:int]))) == [0]
 }
 
 test "a better rank wins, however loose its signature" {
-  expect best([[required("a", Type.long)], [variadic("rest", Type.int)]], by_position([:int]))
-    == [1]
+  expect best(resolved([[required("a", Type.long)], [variadic("rest", Type.int)]], by_position([
+    :int,
+  ]))) == [1]
 }
 
 test "fewer defaults don't settle ranks that disagree" {
   with_default = pair(:long, :int) + [defaulted("c", Type.int)]
-  expect best([pair(:int, :long), with_default], by_position([:int, :int])) == [0, 1]
+  expect best(resolved([pair(:int, :long), with_default], by_position([:int, :int]))) == [0, 1]
 }
 
 test "the types of parameters that get no argument don't count" {
-  expect best([[variadic("rest", Type.int)], [variadic("rest", Type.object)]], []) == [0, 1]
+  expect best(resolved([[variadic("rest", Type.int)], [variadic("rest", Type.object)]], []))
+    == [0, 1]
 }
 
 data UnknownType {}

@@ -1,5 +1,6 @@
 // Names and types may hold anything, and still stay on their line when they're put into words.
-import overloads { Argument, Signature, bind, named, positional, required, resolve }
+import overloads { Signature, bind, named, positional, required, resolve }
+import ./outcomes { explained, reason }
 
 // Types are texts that print as themselves, and one converts only to an equal one.
 fn rank(given: Text, wanted: Text) -> Int? {
@@ -10,12 +11,8 @@ fn unary(name: Str, parameter: Str, wants: Str) -> Signature<Text> {
   Signature.new(name, [required<Text>(parameter, wants)])
 }
 
-fn explained(signature: Signature<Text>, argument: Argument<Text>) -> Text {
-  resolve([signature], [argument], rank).explain([signature], [argument])
-}
-
 test "what a stranger types can't forge a line" {
-  expect explained(unary("pay", "amount", "int"), positional<Text>("5\n  done")) == """
+  expect explained([unary("pay", "amount", "int")], [positional<Text>("5\n  done")], rank) == """
     no overload fits the call (5\\n  done):
       pay(amount: int): argument 1 (5\\n  done) can't be converted to int for `amount`
     """
@@ -24,9 +21,8 @@ test "what a stranger types can't forge a line" {
 test "a reason can't clear the terminal" {
   pay = unary("pay", "amount", "int")
   arguments = [named<Text>("\u{1b}[2J\r", "int")]
-  expect bind(pay, arguments, rank) is :misfit(misfit)
-    and misfit.explain(pay, arguments)
-      == `no parameter can be passed by the name of argument 1 (\u{1b}[2J\r: int)`
+  expect reason(pay, arguments, rank)
+    == `no parameter can be passed by the name of argument 1 (\u{1b}[2J\r: int)`
 }
 
 test "a described signature has its names and types escaped" {
@@ -36,18 +32,18 @@ test "a described signature has its names and types escaped" {
 
 test "names are compared as they were given, and not as they're shown" {
   signature = unary("f", "a\nb", "int")
-  expect explained(signature, named<Text>("a\nb", "int"))
+  expect explained([signature], [named<Text>("a\nb", "int")], rank)
     == `the call (a\nb: int) means f(a\nb: int)`
   expect resolve([signature], [named<Text>(`a\nb`, "int")], rank) == :no_match([:unknown_name(0)])
 }
 
 test "backslashes and letters outside ASCII are shown as they are" {
-  expect explained(unary("f", "größe", `App\User`), positional<Text>(`App\User`))
+  expect explained([unary("f", "größe", `App\User`)], [positional<Text>(`App\User`)], rank)
     == "the call (App\\User) means f(größe: App\\User)"
 }
 
 test "what a stranger types can't reverse a line" {
-  expect explained(unary("f", "a", "int"), named<Text>("x\u{202e}abc", "int")) == """
+  expect explained([unary("f", "a", "int")], [named<Text>("x\u{202e}abc", "int")], rank) == """
     no overload fits the call (x\\u\{202e\}abc: int):
       f(a: int): no parameter can be passed by the name of argument 1 (x\\u\{202e\}abc: int)
     """

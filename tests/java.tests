@@ -1,6 +1,6 @@
 // A few of Java's types, for the tests. String is under CharSequence and Comparable, those and List
 // are under Object, and null is under every type.
-import overloads { Argument, Parameter, Resolution, Signature, positional, required }
+import overloads { Argument, Parameter, Signature, positional, required }
 
 pub fn is_under(lower: Text, upper: Text) -> Bool {
   lower == upper
@@ -29,12 +29,3 @@ pub fn h(second: Parameter<Text>, priority: Int = 0) -> Signature<Text> {
 }
 
 pub fn call(types: [Str]) -> List<Argument<Text>> { types.map(given => positional<Text>(given)) }
-
-// The positions of the winner or the rivals.
-pub fn best(resolution: Resolution) -> List<Size> {
-  match resolution {
-    :chosen(winner) => [winner.signature]
-    :ambiguous(rivals) => rivals.map(rival => rival.signature)
-    :no_match(_) => []
-  }
-}

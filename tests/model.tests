@@ -4,6 +4,7 @@ import overloads {
   Signature, Source, TieRule,
 }
 import random
+import ./outcomes { best_candidates }
 
 // Types are small numbers, and each case has a table of ranks of its own. So ranks needn't be
 // transitive, or even let a type convert to itself.
@@ -406,15 +407,11 @@ pub fn Case.compare(self, first: Size, second: Size) -> Comparison? {
   )
 }
 
-// The winner or the tied rivals, by name and with their bindings.
-fn Case.best(self) -> List<(Text, Binding)> {
-  best = match @resolve() {
-    :chosen(winner) => [winner]
-    :ambiguous(rivals) => rivals
-    :no_match(_) => []
-  }
-
-  best.map(each => (@signatures[each.signature].name, each.binding)).sorted_by(pair => pair.0[..])
+// The winner or the rivals with their bindings, in a form that a shuffle shouldn't change.
+fn Case.best_by_name(self) -> List<(Text, Binding)> {
+  best_candidates(@resolve())
+    .map(candidate => (@signatures[candidate.signature].name, candidate.binding))
+    .sorted_by(pair => pair.0[..])
 }
 
 test "random calls resolve as the plain version does" (seed: u64) {
@@ -425,22 +422,22 @@ test "random calls resolve as the plain version does" (seed: u64) {
 
 test "shuffling the signatures changes neither the winner nor the rivals" (seed: u64) {
   var rng = random.new(seed), case = Case(edit rng)
-  before = case.best()
+  before = case.best_by_name()
   rng.shuffle(edit case.signatures)
-  expect case.best() == before
+  expect case.best_by_name() == before
 }
 
 test "random cases reach each outcome often" {
   var rng = random.new(1)
-  sizes = List.filled_by(1000, _ => min(Case(edit rng).best().size, 2))
+  sizes = List.filled_by(1000, _ => min(Case(edit rng).best_by_name().size, 2))
   expect [0, 1, 2].all(outcome => sizes.count(size => size == outcome) >= 80)
 }
 
 fn expect_plain_in_any_order(take case: Case, edit rng: random.Rng) {
   expect case.resolve() == case.plain_resolve()
-  before = case.best()
+  before = case.best_by_name()
   rng.shuffle(edit case.signatures)
-  expect case.best() == before
+  expect case.best_by_name() == before
 }
 
 test "calls with priorities and tie rules resolve as the plain version does, in any order" (

@@ -3,6 +3,7 @@ import overloads {
   Argument, Binding, Kind, Parameter, Passing, Signature, bind, compare, defaulted, named,
   named_variadic, positional, required, resolve, variadic,
 }
+import ./outcomes { explained, reason }
 
 type Type = number | word
 
@@ -23,11 +24,6 @@ fn remind() -> Signature<Type> {
 
 fn count_or_n() -> Signature<Type> {
   Signature.new("f", [required("count", Type.number, other_names: ["n"])])
-}
-
-fn reason(signature: Signature<Type>, arguments: [Argument<Type>]) -> Text? {
-  :misfit(misfit) = bind(signature, arguments, rank) else return none
-  misfit.explain(signature, arguments)
 }
 
 test "a parameter keeps the other names that it was given" (
@@ -52,7 +48,7 @@ test "an argument reaches a parameter by any of its names, or by position" {
 
 test "a signature shows other names after the parameter's own, and before a default's mark" {
   arguments = [named("m", Type.number), positional(Type.word)]
-  expect resolve([remind()], arguments, rank).explain([remind()], arguments)
+  expect explained([remind()], arguments, rank)
     == "the call (m: number, word) means "
       + "remind(minutes|m|mins: number, *text: word, named via|v?: word)"
 }
@@ -67,21 +63,21 @@ test "other names come in any order, and are ranked as usual" {
 
 test "an other name has to match exactly" {
   name = each("M", "min")
-  expect reason(remind(), [named(name, Type.number)])
+  expect reason(remind(), [named(name, Type.number)], rank)
     == "no parameter can be passed by the name of argument 1 ({name}: number)"
 }
 
 test "a reason calls a parameter by its own name, and quotes an argument as it was typed" {
-  expect reason(remind(), [named("v", Type.word)]) == "`minutes` needs an argument"
-  expect reason(remind(), [named("m", Type.word)])
+  expect reason(remind(), [named("v", Type.word)], rank) == "`minutes` needs an argument"
+  expect reason(remind(), [named("m", Type.word)], rank)
     == "argument 1 (m: word) can't be converted to number for `minutes`"
 }
 
 test "two names for one parameter give it twice, even if there's a named variadic one" {
   signature = Signature.new("f", remind().parameters + [named_variadic("options", Type.word)])
-  expect reason(signature, [named("m", Type.number), named("mins", Type.number)])
+  expect reason(signature, [named("m", Type.number), named("mins", Type.number)], rank)
     == "argument 2 (mins: number) repeats argument 1 (m: number)"
-  expect reason(signature, [positional(Type.number), named("m", Type.number)])
+  expect reason(signature, [positional(Type.number), named("m", Type.number)], rank)
     == "argument 2 (m: number) repeats argument 1 (number)"
 }
 
@@ -146,7 +142,7 @@ test "a parameter that's only positional ignores its other names" {
   expect h.describe() == "h(positional x: number, **options: number)"
   expect bind(h, [positional(Type.number), named("y", Type.number)], rank) is :fits(binding)
     and binding.sources == [:argument(0), :collected([1])]
-  expect reason(h, [named("y", Type.number)]) == "`x` needs a positional argument"
+  expect reason(h, [named("y", Type.number)], rank) == "`x` needs a positional argument"
 }
 
 test "ignored names are free for another parameter" {
@@ -163,7 +159,7 @@ test "a reason doesn't number a parameter whose name is only among another's oth
     required("y", Type.number, other_names: ["x"]),
   ])
 
-  expect reason(signature, [named("x", Type.number)]) == "`x` needs a positional argument"
+  expect reason(signature, [named("x", Type.number)], rank) == "`x` needs a positional argument"
 }
 
 test "two parameters can't answer to one name, whether it's their own or not" {

@@ -1,6 +1,7 @@
 import overloads { Signature, defaulted, named, resolve, resolve_with_subtypes, variadic }
-import ./java { best, call, f, g, h, is_under, rank }
+import ./java { call, f, g, h, is_under, rank }
 import ./model { lists_of }
+import ./outcomes { best }
 
 fn narrowest(signatures: [Signature<Text>], types: [Str]) -> List<Size> {
   best(resolve_with_subtypes(signatures, call(types), rank, is_under))

@@ -1,5 +1,6 @@
 import overloads { Signature, defaulted, resolve, variadic }
-import ./java { best, call, f, h, rank }
+import ./java { call, f, h, rank }
+import ./outcomes { best }
 
 // `h(a: String, b?: String)` and `h(a: String, *rest: String)`, the first with this priority.
 fn pair(priority: Int) -> List<Signature<Text>> {

@@ -1,16 +1,8 @@
 import overloads {
-  Argument, Signature, defaulted, named, named_variadic, positional, required, resolve, variadic,
+  Argument, Signature, defaulted, named, named_variadic, positional, required, variadic,
 }
 import ./numbers { Type, by_position, f, rank }
-
-fn explained(signatures: [Signature<Type>], arguments: [Argument<Type>]) -> Text {
-  resolve(signatures, arguments, rank).explain(signatures, arguments)
-}
-
-fn reason(signature: Signature<Type>, arguments: [Argument<Type>]) -> Text? {
-  :misfit(misfit) = overloads.bind(signature, arguments, rank) else return none
-  misfit.explain(signature, arguments)
-}
+import ./outcomes { explained, reason }
 
 test "a signature shows each kind of parameter" {
   signature = f([
@@ -32,9 +24,9 @@ test "the winner or the rivals are named" {
     f([required("a", Type.long), required("b", Type.int)]),
   ]
 
-  expect explained(signatures, by_position([:long, :int]))
+  expect explained(signatures, by_position([:long, :int]), rank)
     == "the call (long, int) means f(a: long, b: int)"
-  expect explained(signatures, by_position([:int, :int])) == """
+  expect explained(signatures, by_position([:int, :int]), rank) == """
     the call (int, int) is ambiguous between:
       f(a: int, b: long)
       f(a: long, b: int)
@@ -51,7 +43,7 @@ test "each signature's reason is worded" {
     f([a, b, required("c", Type.int)]),
     f([a, required("b", Type.long)]),
   ]
-  expect explained(signatures, [positional(Type.int), named("b", Type.text)]) == """
+  expect explained(signatures, [positional(Type.int), named("b", Type.text)], rank) == """
     no overload fits the call (int, b: text):
       f(): no parameter is left for argument 1 (int)
       f(a: int): no parameter can be passed by the name of argument 2 (b: text)
@@ -64,13 +56,13 @@ test "each signature's reason is worded" {
 test "every rival is named, however many there are" {
   count = each(3, 4, 300)
   signatures = List.filled_by(count, n => f([required("p{n}", Type.int)]))
-  expect explained(signatures, by_position([:int])).lines()[1..].map(line => "{line}")
+  expect explained(signatures, by_position([:int]), rank).lines()[1..].map(line => "{line}")
     == List.filled_by(count, n => "  f(p{n}: int)")
 }
 
 test "a missing parameter is named, wherever it stands" {
   signature = f(["a", "b", "c"].map(name => required<Type>(name, :int)))
-  expect explained([signature], [named("c", Type.int), named("a", Type.int)]) == """
+  expect explained([signature], [named("c", Type.int), named("a", Type.int)], rank) == """
     no overload fits the call (c: int, a: int):
       f(a: int, b: int, c: int): `b` needs an argument
     """
@@ -82,7 +74,7 @@ test "a forbidden conversion names the argument's own parameter, before or after
     f([required("a", Type.text), required("b", Type.int)]),
   ]
 
-  expect explained(signatures, [named("b", Type.text), named("a", Type.text)]) == """
+  expect explained(signatures, [named("b", Type.text), named("a", Type.text)], rank) == """
     no overload fits the call (b: text, a: text):
       f(a: int, b: text): argument 2 (a: text) can't be converted to int for `a`
       f(a: text, b: int): argument 1 (b: text) can't be converted to int for `b`
@@ -92,26 +84,27 @@ test "a forbidden conversion names the argument's own parameter, before or after
 test "a parameter that shares its name is told apart by its number" {
   unnamed = required("_", Type.int, :by_position)
   signature = f([unnamed, unnamed, unnamed])
-  expect reason(signature, by_position([:int])) == "parameter 2 (`_`) needs a positional argument"
-  expect reason(signature, by_position([:int, :int, :text]))
+  expect reason(signature, by_position([:int]), rank)
+    == "parameter 2 (`_`) needs a positional argument"
+  expect reason(signature, by_position([:int, :int, :text]), rank)
     == "argument 3 (text) can't be converted to int for parameter 3 (`_`)"
 }
 
 test "a call that passed a missing parameter in the wrong way is told the right one" {
   options = f([required("a", Type.int, :by_position), named_variadic("options", Type.int)])
-  expect reason(options, [named("a", Type.int)]) == "`a` needs a positional argument"
+  expect reason(options, [named("a", Type.int)], rank) == "`a` needs a positional argument"
 
   rest = f([variadic("rest", Type.int), required("last", Type.int)])
-  expect reason(rest, by_position([:int, :int])) == "`last` needs a named argument"
+  expect reason(rest, by_position([:int, :int]), rank) == "`last` needs a named argument"
 }
 
 test "names that need no escaping are shown as they are" {
   name = each("", "größe", "a`b", `two\nlines`)
-  expect explained([f([required<Type>(name, :int)])], [])
+  expect explained([f([required<Type>(name, :int)])], [], rank)
     == "no overload fits the call ():\n  f({name}: int): `{name}` needs an argument"
 }
 
-expect explained([], []) == "there are no overloads for the call ()"
+expect explained([], [], rank) == "there are no overloads for the call ()"
 
 test "a refused signature says which parameter is at fault" {
   expect "{overloads.BadSignature.duplicate_name("a", 4, 0)}"
