@@ -1,7 +1,7 @@
 // Compares explanations with a plain version of their wording, which calls none of wording.stet.
 import overloads { Argument, BadSignature, Comparison, Misfit, Parameter, Resolution, Signature }
 import random
-import ./model { Case }
+import ./cases { Case }
 
 const direction_controls = [
   0x61c, 0x200e, 0x200f, 0x202a, 0x202b, 0x202c, 0x202d, 0x202e, 0x2066, 0x2067, 0x2068, 0x2069,

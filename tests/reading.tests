@@ -1,7 +1,7 @@
 // Reads each reason and refusal as its user would, and checks that it says what to mend.
 import overloads { Argument, Misfit, Parameter, Signature, bind, named, positional }
 import random
-import ./model { Case, kinds, lists_of }
+import ./cases { Case, kinds, lists_of }
 
 // The positions of the parameters that these words could mean.
 fn meant_by(words: Str, signature: Signature<Int>) -> List<Size> {

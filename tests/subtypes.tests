@@ -1,6 +1,6 @@
 import overloads { Signature, defaulted, named, resolve, resolve_with_subtypes, variadic }
+import ./cases { lists_of }
 import ./java { call, f, g, h, is_under, rank }
-import ./model { lists_of }
 import ./outcomes { best }
 
 fn narrowest(signatures: [Signature<Text>], types: [Str]) -> List<Size> {
