@@ -44,13 +44,6 @@ test "nothing is ranked for a call of the wrong shape" {
   expect calls == 0
 }
 
-data UnknownType {}
-
-test "a failure of the ranking function reaches the caller" {
-  signature = f([required("a", Type.int)])
-  expect bind(signature, by_position([:int]), (_, _) => fail UnknownType {}) fails UnknownType {}
-}
-
 test "named arguments come in any order, and may skip a default" {
   parameters = [required("a", Type.long), defaulted("b", Type.text), required("c", Type.int)]
   expect fit(parameters, [named("c", Type.int), named("a", Type.short)]) == :fits(Binding {

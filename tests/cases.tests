@@ -73,6 +73,11 @@ pub fn lists_of<T: Owned + Copy>(items: [T], size: Size) -> List<List<T>> {
   lists
 }
 
+// Every order of these types.
+pub fn orders_of(types: [Text]) -> List<List<Text>> {
+  lists_of(types, types.size).filter(order => types.all(each => order.has(each)))
+}
+
 pub fn Case.new(edit rng: random.Rng) -> Case {
   names = ["a", "b", "c", "d"]
   var signatures = List<Signature<Int>>()

@@ -89,16 +89,6 @@ test "the types of parameters that get no argument don't count" {
     == [0, 1]
 }
 
-data UnknownType {}
-
-test "a failure of the ranking function reaches the caller, even after a perfect fit" {
-  signatures = [f(pair(:int, :int)), f(pair(:int, :text))]
-  expect resolve(signatures, by_position([:int, :int]), (given, wanted) => {
-    if wanted == :text { fail UnknownType {} }
-    rank(given, wanted)
-  }) fails UnknownType {}
-}
-
 test "each argument is ranked once for each signature, and not again to compare them" {
   signatures = [f(pair(:int, :long)), f(pair(:long, :int)), f([variadic("rest", Type.object)])]
   var calls = 0

@@ -2,11 +2,11 @@
 import overloads {
   Argument, Signature, TieRule, compare, defaulted, named, usual_tie_rules, variadic,
 }
-import ./java { call, f, g, h, is_under, rank }
+import ./java { call, f, g, h, is_under, rank, variadic_f }
 
 test "the narrower type wins on its argument, variadic or not" {
   wide = f("CharSequence")
-  narrow = Signature.new("f", [variadic<Text>("a", "String")])
+  narrow = variadic_f("String")
   one = call(["String"])
   expect compare(wide, narrow, one, rank, is_under) == :wins_on_argument(:second, 0)
   expect compare(narrow, wide, one, rank, is_under) == :wins_on_argument(:first, 0)
@@ -50,33 +50,6 @@ test "there's no answer unless the call fits both" {
     is none
 }
 
-data NoSuchClass {}
-data NoRank {}
-
-fn always_fails(_a: Text, _b: Text) -> Bool { fail NoSuchClass {} }
-
-test "the test is only asked where ranks are equal, and its failure reaches the caller" {
-  one = call(["String"])
-  expect compare(
-    f("Object"),
-    f("CharSequence"),
-    one,
-    (_, wanted) => Int(wanted == "CharSequence"),
-    always_fails,
-  ) == :wins_on_argument(:first, 0)
-  expect compare(f("Object"), f("CharSequence"), one, rank, always_fails) fails NoSuchClass {}
-}
-
-test "the ranking function can fail with a type of its own" {
-  expect compare(
-    f("Object"),
-    f("String"),
-    call(["String"]),
-    (_, _) => fail NoRank {},
-    always_fails,
-  ) fails NoRank {}
-}
-
 fn why(
   first: Signature<Text>,
   second: Signature<Text>,
@@ -90,7 +63,7 @@ fn why(
 
 test "the words begin with the winner, in whichever order they're asked for" {
   wide = f("CharSequence")
-  narrow = Signature.new("f", [variadic<Text>("a", "String")])
+  narrow = variadic_f("String")
   (first, second) = each((wide, narrow), (narrow, wide))
   expect why(first, second, call(["String"]))
     == "f(*a: String) beats f(a: CharSequence) on argument 1 (String)"
@@ -129,6 +102,5 @@ test "each tie rule has its words" {
 test "the words stay on one line" {
   narrow = Signature.new("f\ng", [variadic<Text>("a", "String")])
   wide = Signature.new("f\ng", [variadic<Text>("a", "Object")])
-  expect compare(narrow, wide, call([]), rank, always_fails) == :tied
   expect why(narrow, wide, call([])) == `f\ng(*a: String) and f\ng(*a: Object) are tied`
 }

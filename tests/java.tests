@@ -1,6 +1,6 @@
 // A few of Java's types, for the tests. String is under CharSequence and Comparable, those and List
 // are under Object, and null is under every type.
-import overloads { Argument, Parameter, Signature, positional, required }
+import overloads { Argument, Parameter, Signature, positional, required, variadic }
 
 pub fn is_under(lower: Text, upper: Text) -> Bool {
   lower == upper
@@ -16,6 +16,11 @@ pub fn rank(given: Text, wanted: Text) -> Int? {
 // `f(a: wants)`
 pub fn f(wants: Str, priority: Int = 0) -> Signature<Text> {
   Signature.new("f", [required<Text>("a", wants)], priority)
+}
+
+// `f(*a: wants)`
+pub fn variadic_f(wants: Str) -> Signature<Text> {
+  Signature.new("f", [variadic<Text>("a", wants)])
 }
 
 // `g(a: a, b: b)`

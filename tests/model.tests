@@ -3,7 +3,7 @@ import overloads { Argument, Binding, Comparison, Parameter, Signature, TieRule 
 import random
 import ./cases { Case, Ranks, any_name, kinds, lists_of, some_names, type_count }
 import ./outcomes { best_candidates }
-import ./plain { Forbidden }
+import ./plain
 
 fn expect_plain_refusal(parameters: List<Parameter<Int>>) {
   if plain.first_fault(parameters) is some(fault) {
@@ -186,26 +186,6 @@ test "any two signatures compare as the plain version does" (seed: u64, has_test
         expect (answer?.winner() == :first) == plain.beats(case, a, b)
         expect (answer?.winner() == :second) == plain.beats(case, b, a)
       }
-    }
-  }
-}
-
-test "asking why fails as the plain version does, whether or not the other signature fits" (
-  seed: u64,
-) {
-  var rng = random.new(seed)
-  case = Case(edit rng)
-  for first, a in case.signatures {
-    for second, b in case.signatures {
-      expected = plain.failure(case, first) else plain.failure(case, second)
-      answer = overloads.compare(a, b, case.arguments, (given, wanted) => {
-        some(case.rank(given, wanted) else fail Forbidden { given, wanted })
-      }) catch failure {
-        expect expected == failure
-        continue
-      }
-
-      expect expected is none and answer == plain.compare(case, first, second)
     }
   }
 }

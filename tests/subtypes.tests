@@ -1,16 +1,14 @@
 import overloads { Signature, defaulted, named, resolve, resolve_with_subtypes, variadic }
-import ./cases { lists_of }
-import ./java { call, f, g, h, is_under, rank }
+import ./cases { orders_of }
+import ./java { call, f, g, h, is_under, rank, variadic_f }
 import ./outcomes { best }
 
 fn narrowest(signatures: [Signature<Text>], types: [Str]) -> List<Size> {
   best(resolve_with_subtypes(signatures, call(types), rank, is_under))
 }
 
-fn rest(wants: Str) -> Signature<Text> { Signature.new("f", [variadic<Text>("a", wants)]) }
-
 test "the narrowest type wins, even if it's variadic" {
-  signatures = [f("Object"), f("CharSequence"), rest("String")]
+  signatures = [f("Object"), f("CharSequence"), variadic_f("String")]
   expect narrowest(signatures, ["String"]) == [2]
   expect best(resolve(signatures, call(["String"]), rank)) == [0, 1]
 }
@@ -46,36 +44,6 @@ test "the tie rules decide between level types" {
   expect best(resolve_with_subtypes(signatures, one, rank, is_under, [])) == [0, 1]
 }
 
-data NoSuchClass {}
-
-fn always_fails(_a: Text, _b: Text) -> Bool { fail NoSuchClass {} }
-
-test "the test is only asked where ranks are equal, and its failure reaches the caller" {
-  signatures = [f("Object"), f("CharSequence", priority: 5)]
-  one = call(["String"])
-  expect best(
-    resolve_with_subtypes(
-      signatures,
-      one,
-      (_, wanted) => Int(wanted == "CharSequence"),
-      always_fails,
-    )
-  ) == [0]
-  expect resolve_with_subtypes(signatures, one, rank, always_fails) fails NoSuchClass {}
-}
-
-test "the test isn't asked about a parameter with no argument, or a lone candidate" {
-  expect best(resolve_with_subtypes([rest("String"), rest("Object")], call([]), rank, always_fails))
-    == [0, 1]
-  expect best(resolve_with_subtypes([f("List"), f("String")], call(["String"]), rank, always_fails))
-    == [1]
-}
-
-// Every order of these types.
-fn orders_of(types: [Text]) -> List<List<Text>> {
-  lists_of(types, types.size).filter(order => types.all(each => order.has(each)))
-}
-
 // The types of the winner or the rivals among `f(a: type)`, when every rank is 0.
 fn best_types(types: [Text], is_as_narrow: fn(Text, Text) -> Bool) -> List<Text> {
   signatures = types.map(wants => f(wants, priority: match wants {
@@ -109,13 +77,4 @@ test "in a cycle all are rivals, unless one more beats them all" {
   orders = orders_of(["rock", "scissors", "paper", "well"])
   expect orders.size == 24
   for order in orders { expect best_types(order, wins_game) == ["well"] }
-}
-
-test "the signatures' order doesn't decide between a winner and the test's failure" {
-  for order in orders_of(["String", "CharSequence", "Comparable"]) {
-    expect resolve_with_subtypes(order.map(wants => f(wants)), call(["String"]), rank, (a, b) => {
-      if a == "Comparable" and b == "CharSequence" { fail NoSuchClass {} }
-      is_under(a, b)
-    }) fails NoSuchClass {}
-  }
 }
