@@ -3,6 +3,9 @@ expect reply("remind 10 @ann call back") == "In 10 minutes I'll tell @ann: call 
 expect reply("remind via=mail minutes=30 stretch") == "In 30 minutes I'll tell you by mail: stretch"
 expect reply("pay bakery 4") == "Paid $4 to bakery"
 expect reply("pay @ann cake") == "Sent cake to @ann"
+expect reply("pay dollars=4 bakery") == "Paid $4 to bakery"
+expect reply("pay gift=4 @ann") == "Sent 4 to @ann"
+expect reply("remind 5 tea via=a=b") == "In 5 minutes I'll tell you by a=b: tea"
 expect reply("dance") == "Sorry, there are no overloads for the call ()"
 expect reply(" ") == "Say something."
 
@@ -32,6 +35,14 @@ test "a reminder that doesn't fit shows `via` in both overloads" {
     Sorry, no overload fits the call (soon):
       remind(minutes: number, *text: word, named via?: word): argument 1 (soon) can't be converted to number for `minutes`
       remind(minutes: number, who: user, *text: word, named via?: word): `who` needs an argument
+    """
+}
+
+test "a reminder can't be given `via` twice" {
+  expect reply("remind 5 via=sms via=mail") == """
+    Sorry, no overload fits the call (5, via: sms, via: mail):
+      remind(minutes: number, *text: word, named via?: word): argument 3 (via: mail) repeats argument 2 (via: sms)
+      remind(minutes: number, who: user, *text: word, named via?: word): argument 3 (via: mail) repeats argument 2 (via: sms)
     """
 }
 

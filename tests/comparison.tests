@@ -1,8 +1,7 @@
 // Asks why one signature beats another, or why neither does.
-import overloads {
-  Argument, Signature, TieRule, compare, defaulted, named, usual_tie_rules, variadic,
-}
+import overloads { Signature, compare, defaulted, named, variadic }
 import ./java { call, f, g, h, is_under, rank, variadic_f }
+import ./outcomes { why }
 
 test "the narrower type wins on its argument, variadic or not" {
   wide = f("CharSequence")
@@ -50,37 +49,29 @@ test "there's no answer unless the call fits both" {
     is none
 }
 
-fn why(
-  first: Signature<Text>,
-  second: Signature<Text>,
-  arguments: [Argument<Text>],
-  tie_rules: [TieRule] = usual_tie_rules,
-) -> Text {
-  answer =
-    compare(first, second, arguments, rank, is_under, tie_rules) else panic("both should fit")
-  answer.explain(first, second, arguments)
-}
-
 test "the words begin with the winner, in whichever order they're asked for" {
   wide = f("CharSequence")
   narrow = variadic_f("String")
   (first, second) = each((wide, narrow), (narrow, wide))
-  expect why(first, second, call(["String"]))
+  expect why(first, second, call(["String"]), rank, is_under)
     == "f(*a: String) beats f(a: CharSequence) on argument 1 (String)"
 }
 
 test "unrelated signatures are named in the order that they're asked about" {
-  expect why(f("String"), f("List"), call(["null"]))
+  expect why(f("String"), f("List"), call(["null"]), rank, is_under)
     == "f(a: String) and f(a: List) are unrelated on argument 1 (null)"
-  expect why(f("List"), f("String"), call(["null"]))
+  expect why(f("List"), f("String"), call(["null"]), rank, is_under)
     == "f(a: List) and f(a: String) are unrelated on argument 1 (null)"
-  expect why(g("String", "CharSequence"), g("Object", "Comparable"), call(["String", "String"]))
+
+  two = call(["String", "String"])
+  expect why(g("String", "CharSequence"), g("Object", "Comparable"), two, rank, is_under)
     == "g(a: String, b: CharSequence) and g(a: Object, b: Comparable) are unrelated on argument 2 (String)"
 }
 
 test "words for pulling both ways begin with the leftmost argument" {
   (a, b) = each(("String", "Object"), ("Object", "String"))
-  expect why(g(a, b), g(b, a), [named<Text>("b", "String"), named<Text>("a", "String")])
+  arguments = [named<Text>("b", "String"), named<Text>("a", "String")]
+  expect why(g(a, b), g(b, a), arguments, rank, is_under)
     == "argument 1 (b: String) favors g(a: Object, b: String), but argument 2 (a: String) favors g(a: String, b: Object)"
 }
 
@@ -90,17 +81,22 @@ test "each tie rule has its words" {
   one = call(["String"])
   first = "h(a: String, b?: String)"
   second = "h(a: String, *rest: String)"
-  expect why(h(optional), rest, one) == "{first} beats {second} by having fewer variadic parameters"
-  expect why(h(optional, priority: -1), rest, one) == "{second} beats {first} by priority"
-  expect why(h(optional, priority: 9), rest, one, [:fewer_defaults, :fewer_variadics])
-    == "{second} beats {first} by using fewer defaults"
-  expect why(h(optional), rest, one, []) == "{first} and {second} are tied"
-  expect why(h(optional), rest, call(["String", "String"]))
+  expect why(h(optional), rest, one, rank, is_under)
+    == "{first} beats {second} by having fewer variadic parameters"
+  expect why(h(optional, priority: -1), rest, one, rank, is_under)
+    == "{second} beats {first} by priority"
+  expect why(h(optional, priority: 9), rest, one, rank, is_under, [
+    :fewer_defaults,
+    :fewer_variadics,
+  ]) == "{second} beats {first} by using fewer defaults"
+  expect why(h(optional), rest, one, rank, is_under, []) == "{first} and {second} are tied"
+  expect why(h(optional), rest, call(["String", "String"]), rank, is_under)
     == "{first} beats {second} by collecting fewer arguments"
 }
 
 test "the words stay on one line" {
   narrow = Signature.new("f\ng", [variadic<Text>("a", "String")])
   wide = Signature.new("f\ng", [variadic<Text>("a", "Object")])
-  expect why(narrow, wide, call([])) == `f\ng(*a: String) and f\ng(*a: Object) are tied`
+  expect why(narrow, wide, call([]), rank, is_under)
+    == `f\ng(*a: String) and f\ng(*a: Object) are tied`
 }

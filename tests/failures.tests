@@ -1,18 +1,24 @@
 // When the caller's ranking function and subtype test are asked, and how their failures come back.
-import overloads { Signature, bind, compare, required, resolve, resolve_with_subtypes }
+import overloads { Signature, bind, compare, named, required, resolve, resolve_with_subtypes }
 import random
 import ./cases { Case, orders_of }
 import ./java { call, f, variadic_f }
-import ./outcomes { best }
+import ./outcomes { best, explained, why }
 import ./plain { Forbidden }
 
 data BadType { wanted: Text }  // A ranking function's failure.
 data NoSuchClass {}            // A subtype test's failure.
 
-// A type converts only to an equal one, and one that begins with "bad" can't be ranked at all.
+// A type converts to an equal one, and "any" to all. One that begins with "bad" can't be ranked.
 fn rank(given: Text, wanted: Text) -> Int? {
   if wanted.starts_with("bad") { fail BadType { wanted } }
-  if given == wanted { 0 } else { none }
+  if given == wanted or given == "any" { 0 } else { none }
+}
+
+// A type is as narrow as itself and as "top". There's no class called "odd".
+fn is_as_narrow(a: Text, b: Text) -> Bool {
+  if a == "odd" or b == "odd" { fail NoSuchClass {} }
+  a == b or b == "top"
 }
 
 fn always_fails(_a: Text, _b: Text) -> Bool { fail NoSuchClass {} }
@@ -103,4 +109,49 @@ test "the signatures' order doesn't decide between a winner and the test's failu
       java.is_under(a, b)
     }) fails NoSuchClass {}
   }
+}
+
+test "resolving gives the first failure to rank, before any failure of the subtype test" {
+  one = call(["any"])
+  forward = [f("odd"), f("int"), f("bad1"), f("bad2")]
+  expect resolve(forward, one, rank) fails BadType { wanted: "bad1" }
+  expect resolve_with_subtypes(forward, one, rank, is_as_narrow) fails BadType { wanted: "bad1" }
+  expect resolve_with_subtypes(forward[..2], one, rank, is_as_narrow) fails NoSuchClass {}
+
+  backward = forward.reversed()
+  expect resolve(backward, one, rank) fails BadType { wanted: "bad2" }
+  expect resolve_with_subtypes(backward, one, rank, is_as_narrow) fails BadType { wanted: "bad2" }
+}
+
+test "ranking stops at the leftmost argument that's forbidden" {
+  signatures = [f_of(["text", "bad1"])]
+  b_first = [named<Text>("b", "int"), named<Text>("a", "int")]
+  expect resolve(signatures, b_first, rank) fails BadType { wanted: "bad1" }
+  expect explained(signatures, call(["int", "int"]), rank) == """
+    no overload fits the call (int, int):
+      f(a: text, b: bad1): argument 1 (int) can't be converted to text for `a`
+    """
+}
+
+test "the subtype test isn't asked past an argument on which two candidates are unrelated" {
+  (first, second) = (f_of(["int", "odd"]), f_of(["text", "int"]))
+  a_first = call(["any", "any"])
+  expect best(resolve_with_subtypes([first, second], a_first, rank, is_as_narrow)) == [0, 1]
+  expect why(first, second, a_first, rank, is_as_narrow)
+    == "f(a: int, b: odd) and f(a: text, b: int) are unrelated on argument 1 (any)"
+
+  b_first = [named<Text>("b", "any"), named<Text>("a", "any")]
+  expect resolve_with_subtypes([first, second], b_first, rank, is_as_narrow) fails NoSuchClass {}
+  expect compare(first, second, b_first, rank, is_as_narrow) fails NoSuchClass {}
+}
+
+test "the subtype test is still asked past two arguments that pull both ways" {
+  first = f_of(["int", "top", "int"])
+  three = call(["any", "any", "any"])
+  expect why(first, f_of(["top", "int", "int"]), three, rank, is_as_narrow)
+    == "argument 1 (any) favors f(a: int, b: top, c: int), "
+      + "but argument 2 (any) favors f(a: top, b: int, c: int)"
+  expect why(first, f_of(["top", "int", "text"]), three, rank, is_as_narrow)
+    == "f(a: int, b: top, c: int) and f(a: top, b: int, c: text) are unrelated on argument 3 (any)"
+  expect why(first, f_of(["top", "int", "odd"]), three, rank, is_as_narrow) fails NoSuchClass {}
 }

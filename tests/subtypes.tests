@@ -1,4 +1,6 @@
-import overloads { Signature, defaulted, named, resolve, resolve_with_subtypes, variadic }
+import overloads {
+  Signature, always_level, defaulted, named, resolve, resolve_with_subtypes, variadic,
+}
 import ./cases { orders_of }
 import ./java { call, f, g, h, is_under, rank, variadic_f }
 import ./outcomes { best }
@@ -11,6 +13,15 @@ test "the narrowest type wins, even if it's variadic" {
   signatures = [f("Object"), f("CharSequence"), variadic_f("String")]
   expect narrowest(signatures, ["String"]) == [2]
   expect best(resolve(signatures, call(["String"]), rank)) == [0, 1]
+}
+
+test "`always_level` separates no types, just as with no test" {
+  signatures = [f("Object"), f("String")]
+  expect narrowest(signatures, ["null"]) == [1]
+
+  resolution = resolve_with_subtypes(signatures, call(["null"]), rank, always_level)
+  expect best(resolution) == [0, 1]
+  expect resolution == resolve(signatures, call(["null"]), rank)
 }
 
 test "unrelated types are rivals, whatever their priorities" {

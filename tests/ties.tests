@@ -1,6 +1,8 @@
-import overloads { Signature, defaulted, resolve, variadic }
-import ./java { call, f, h, rank }
-import ./outcomes { best }
+import overloads {
+  Signature, TieRule, defaulted, named, named_variadic, required, resolve, variadic,
+}
+import ./java { call, f, h, is_under, rank }
+import ./outcomes { best, why }
 
 // `h(a: String, b?: String)` and `h(a: String, *rest: String)`, the first with this priority.
 fn pair(priority: Int) -> List<Signature<Text>> {
@@ -54,4 +56,24 @@ test "a signature keeps its priority, which is 0 unless it's given, and doesn't 
   expect Signature<Text>.new("f", []).priority == 0
   expect f("String", priority: 9).priority == 9
   expect f("String", priority: 9).describe() == "f(a: String)"
+}
+
+test "a named variadic parameter counts in the tie rules" {
+  options = named_variadic<Text>("o", "int")
+  first = Signature.new("f", [options], priority: 9)
+  second = Signature.new("f", [required<Text>("a", "int"), variadic<Text>("r", "int"), options])
+  a = "f(**o: int)"
+  b = "f(a: int, *r: int, **o: int)"
+  answers: List<(List<TieRule>, List<Size>, Text)> = [
+    ([:fewer_collected, :higher_priority], [1], "{b} beats {a} by collecting fewer arguments"),
+    ([:fewer_variadics], [0], "{a} beats {b} by having fewer variadic parameters"),
+    ([:fewer_defaults, :higher_priority], [0], "{a} beats {b} by priority"),
+    ([:fewer_defaults], [0, 1], "{a} and {b} are tied"),
+  ]
+
+  arguments = [named<Text>("a", "int")]
+  for (rules, positions, words) in answers {
+    expect best(resolve([first, second], arguments, rank, rules)) == positions
+    expect why(first, second, arguments, rank, is_under, rules) == words
+  }
 }
