@@ -130,7 +130,7 @@ test "random calls are explained as the plain version does" (seed: u64) {
   expect_plain_wording(Case(edit rng))
 }
 
-// Puts `odd` into every name and type.
+// Puts `odd` into every name, and after every type.
 fn with_odd_text(case: Case, odd: Str) -> (List<Signature<Text>>, List<Argument<Text>>) {
   signatures = case.signatures.map(
     signature => Signature.new(
@@ -152,13 +152,19 @@ fn with_odd_text(case: Case, odd: Str) -> (List<Signature<Text>>, List<Argument<
   (signatures, arguments)
 }
 
-// That mustn't change the result, or how many lines it takes.
+// Recovers a case's type from the text that `with_odd_text` made of it. It's just the first digit,
+// since the odd text that follows may begin with digits too.
+fn original_type(text: Str) -> Int {
+  text[0].to_digit(10) else panic("a type begins with a digit")
+}
+
+// Odd text mustn't change a case's result, or how many lines it takes.
 fn expect_plain_wording_with(case: Case, odd: Str) {
   (signatures, arguments) = with_odd_text(case, odd)
   resolution = overloads.resolve(
     signatures,
     arguments,
-    (given, wanted) => case.table[given[0] - '0'][wanted[0] - '0'],
+    (given, wanted) => case.rank(original_type(given), original_type(wanted)),
   )
   expect resolution == case.resolve()
   expect resolution.explain(signatures, arguments).split_text("\n")
@@ -173,18 +179,24 @@ fn expect_plain_wording_with(case: Case, odd: Str) {
   }
 }
 
-test "so are calls with any text in their names and types" (seed: u64, odd: Text) {
+test "calls with any text in their names and types are explained as the plain version does" (
+  seed: u64,
+  odd: Text,
+) {
   var rng = random.new(seed)
   expect_plain_wording_with(Case(edit rng), odd)
 }
 
-test "and a fixed sample, with each kind of character that's escaped" {
+test "a fixed sample with each kind of escaped character is explained as the plain version does" {
   odd = each("\n", "\r\n", "\u{1b}[2J\t", "é\u{85}\\n\u{2029}😀", "\u{61c}\u{200d}\u{202e}\u{2066}")
   var rng = random.new(1)
   for _ in 0..200 { expect_plain_wording_with(Case(edit rng), odd) }
 }
 
-test "and calls with other names, with any text in those" (seed: u64, odd: Text) {
+test "calls with any text in their other names are explained as the plain version does" (
+  seed: u64,
+  odd: Text,
+) {
   var rng = random.new(seed)
   case = Case.with_other_names(edit rng)
   expect_plain_wording(case)
@@ -228,18 +240,30 @@ test "every character is written as the plain version does, alone or beside one 
 }
 
 // The shapes in which a reason that points at the wrong place would read differently.
-fn is_telling(misfit: Misfit, shape: Int, parameters: Size, arguments: Size) -> Bool {
+type TellingShape =
+  | extra_argument_in_the_middle
+  | unknown_name_in_the_middle
+  | repeat_after_a_gap
+  | missing_parameter_in_the_middle
+  | forbidden_for_a_later_position
+  | forbidden_for_an_earlier_position
+  | forbidden_for_the_same_position
+
+fn telling_shape(misfit: Misfit, parameters: Size, arguments: Size) -> TellingShape? {
   match misfit {
-    :too_many(at) => shape == 0 and 0 < at < arguments - 1
-    :unknown_name(at) => shape == 1 and 0 < at < arguments - 1
-    :given_twice(first, second) => shape == 2 and 0 < first < second - 1
-    :missing(at) => shape == 3 and 0 < at < parameters - 1
-    :no_conversion(at, target) => shape == if at < target { 4 } else if at > target { 5 } else { 6 }
+    :too_many(at) if 0 < at < arguments - 1 => :extra_argument_in_the_middle
+    :unknown_name(at) if 0 < at < arguments - 1 => :unknown_name_in_the_middle
+    :given_twice(first, second) if 0 < first < second - 1 => :repeat_after_a_gap
+    :missing(at) if 0 < at < parameters - 1 => :missing_parameter_in_the_middle
+    :no_conversion(at, target) if at < target => :forbidden_for_a_later_position
+    :no_conversion(at, target) if at > target => :forbidden_for_an_earlier_position
+    :no_conversion(_, _) => :forbidden_for_the_same_position
+    else => none
   }
 }
 
 test "a fixed sample is explained as the plain version does, and has the telling cases" {
-  var rng = random.new(1), seen = [0; 7], long_ties = 0
+  var rng = random.new(1), seen = List<TellingShape>(), long_ties = 0
   for _ in 0..5000 {
     case = Case(edit rng)
     expect_plain_wording(case)
@@ -248,13 +272,11 @@ test "a fixed sample is explained as the plain version does, and has the telling
       :ambiguous(rivals) => if rivals.size > 2 { long_ties += 1 }
       :no_match(misfits) => for at, misfit in misfits {
         size = case.signatures[at].parameters.size
-        for shape in 0..seen.size {
-          if is_telling(misfit, shape, size, case.arguments.size) { seen[shape] += 1 }
-        }
+        if telling_shape(misfit, size, case.arguments.size) is some(shape) { seen.push(shape) }
       }
     }
   }
 
   expect long_ties >= 10
-  expect seen.all(count => count >= 10)
+  for shape in TellingShape.all { expect seen.count(other => other == shape) >= 10 }
 }

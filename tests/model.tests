@@ -18,7 +18,7 @@ test "every small signature is refused exactly when it's illegal, for its first 
   for parameters in lists_of(choices, 3) { expect_plain_refusal(parameters) }
 }
 
-test "so is a random one with other names" (seed: u64) {
+test "a random signature with other names is refused as the plain version does" (seed: u64) {
   var rng = random.new(seed)
   for _ in 0..20 {
     expect_plain_refusal(List.filled_by(rng.below(5), _ => Parameter {
@@ -92,14 +92,14 @@ test "calls with priorities and tie rules resolve as the plain version does, in 
   }
 }
 
-test "so do calls with any subtype test" (seed: u64) {
+test "calls with any subtype test resolve as the plain version does, in any order" (seed: u64) {
   var rng = random.new(seed)
   for _ in 0..20 {
     expect_plain_in_any_order(Case.with_subtypes(edit rng), edit rng)
   }
 }
 
-test "and a fixed sample, in which some rivals are beaten, and sometimes all" {
+test "a fixed sample, in which some or all rivals are beaten, resolves as the plain version does" {
   var rng = random.new(1), some_beaten = 0, all_beaten = 0
   for _ in 0..5000 {
     case = Case.with_subtypes(edit rng)

@@ -47,12 +47,12 @@ test "a reason points at one parameter, and at the ways to pass it that work" (s
   expect_useful_reasons(Case(edit rng))
 }
 
-test "so does one about a signature with other names" (seed: u64) {
+test "with other names, a reason points at one parameter and the ways to pass it" (seed: u64) {
   var rng = random.new(seed)
   expect_useful_reasons(Case.with_other_names(edit rng))
 }
 
-test "so does each reason in a fixed sample" {
+test "each reason in a fixed sample points at one parameter and the ways to pass it" {
   var rng = random.new(1)
   for _ in 0..2000 { expect_useful_reasons(Case(edit rng)) }
 }
