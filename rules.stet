@@ -215,27 +215,32 @@ pub spec fn ranks_no_worse(a: Binding, b: Binding) -> Bool {
   a.ranks.size == b.ranks.size and every at in 0..a.ranks.size { a.ranks[at] <= b.ranks[at] }
 }
 
-pub spec fn tie_breakers(sources: [Source]) -> (Int, Int, Int) {
-  (
-    sources.sum(source => if source is :collected(all) { all.size } else { 0 }),
-    sources.count(source => source is :collected(_)),
-    sources.count(source => source is :default),
-  )
+// How many arguments the variadic parameters collected.
+pub spec fn collected_count(sources: [Source]) -> Int {
+  sources.sum(source => if source is :collected(all) { all.size } else { 0 })
 }
+
+// How many variadic parameters there are, named or not.
+pub spec fn variadic_count(sources: [Source]) -> Int {
+  sources.count(source => source is :collected(_))
+}
+
+// How many defaults were used.
+pub spec fn default_count(sources: [Source]) -> Int { sources.count(source => source is :default) }
 
 // Says whether no more arguments are collected than the call has, so that counting them can't
 // overflow.
 pub spec fn collects_no_extra(sources: [Source], targets: [Size]) -> Bool {
-  tie_breakers(sources).0 <= targets.size
+  collected_count(sources) <= targets.size
 }
 
 // What a tie rule counts against a candidate, so lower is better.
 pub spec fn tie_cost(rule: TieRule, priority: Int, binding: Binding) -> Int {
   match rule {
     :higher_priority => -priority
-    :fewer_collected => tie_breakers(binding.sources).0
-    :fewer_variadics => tie_breakers(binding.sources).1
-    :fewer_defaults => tie_breakers(binding.sources).2
+    :fewer_collected => collected_count(binding.sources)
+    :fewer_variadics => variadic_count(binding.sources)
+    :fewer_defaults => default_count(binding.sources)
   }
 }
 
@@ -281,7 +286,9 @@ pub spec fn outranks<Wanted: Owned>(
 // The same, for equal priorities and the usual tie rules.
 pub spec fn is_better(a: Binding, b: Binding) -> Bool {
   ranks_no_worse(a, b)
-    and (not ranks_no_worse(b, a) or tie_breakers(a.sources) < tie_breakers(b.sources))
+    and (not ranks_no_worse(b, a)
+      or (collected_count(a.sources), variadic_count(a.sources), default_count(a.sources))
+        < (collected_count(b.sources), variadic_count(b.sources), default_count(b.sources)))
 }
 
 // Says whether a binding's positions are in range for a signature.

@@ -18,12 +18,19 @@ pub const usual_tie_rules: List<TieRule> = [
 // One of two signatures that are being compared.
 pub type Side = first | second
 
-// Counts the arguments that were collected, the variadic parameters and the defaults that were
-// used.
-fn looseness(binding: Binding) -> (Int, Int, Int) {
+// What the tie rules count against a binding.
+data Looseness {
+  collected: Int,  // The arguments that variadic parameters collected.
+  variadics: Int,  // The variadic parameters, named or not.
+  defaults: Int,   // The defaults that were used.
+}
+
+fn looseness(binding: Binding) -> Looseness {
   proved require collects_no_extra(binding.sources, binding.targets)
   claim never panics
-  claim result == tie_breakers(binding.sources)
+  claim result.collected == collected_count(binding.sources)
+  claim result.variadics == variadic_count(binding.sources)
+  claim result.defaults == default_count(binding.sources)
 
   var collected = 0, variadics = 0, defaults = 0
   for source in binding.sources {
@@ -37,7 +44,7 @@ fn looseness(binding: Binding) -> (Int, Int, Int) {
     }
   }
 
-  (collected, variadics, defaults)
+  Looseness { collected, variadics, defaults }
 }
 
 // Returns the first rule that separates two candidates, and the one that it prefers.
@@ -65,14 +72,18 @@ inline fn break_tie<Wanted: Owned>(
   a_counts = looseness(a_fit)
   b_counts = looseness(b_fit)
 
-  // How far `a` is ahead under each rule, in the order of TieRule's cases. Priorities aren't
-  // subtracted, since that could overflow.
-  leads = [
-    Int(a.priority > b.priority) - Int(a.priority < b.priority),
-    b_counts.0 - a_counts.0,
-    b_counts.1 - a_counts.1,
-    b_counts.2 - a_counts.2,
-  ]
+  // How far `a` is ahead under each rule. This table is only here for speed: matching on each
+  // listed rule instead takes at least 10% more instructions among many ties under a subtype test.
+  var leads = [0; TieRule.all.size]
+  for rule in TieRule.all {
+    leads[Int(rule)] = match rule {
+      // Subtracting the priorities could overflow.
+      :higher_priority => Int(a.priority > b.priority) - Int(a.priority < b.priority)
+      :fewer_collected => b_counts.collected - a_counts.collected
+      :fewer_variadics => b_counts.variadics - a_counts.variadics
+      :fewer_defaults => b_counts.defaults - a_counts.defaults
+    }
+  }
 
   for rule in rules {
     lead = leads[Int(rule)]
