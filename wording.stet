@@ -55,14 +55,16 @@ pub fn Misfit.explain<Given: Owned + Shown, Wanted: Owned + Shown>(
   claim controls_in(result).is_empty()
 
   escaped(match self {
-    :too_many(at) => "no parameter is left for {mention(arguments, at)}"
-    :unknown_name(at) => "no parameter can be passed by the name of {mention(arguments, at)}"
+    :too_many(at) => "no parameter is left for {mention_argument(arguments, at)}"
+    :unknown_name(at) =>
+      "no parameter can be passed by the name of {mention_argument(arguments, at)}"
     :given_twice(first, second) =>
-      "{mention(arguments, second)} repeats {mention(arguments, first)}"
-    :missing(at) => "{signature.mention(at)} needs {signature.argument_needed(at)}"
+      "{mention_argument(arguments, second)} repeats {mention_argument(arguments, first)}"
+    :missing(at) => "{signature.mention_parameter(at)} needs {signature.argument_needed(at)}"
     :no_conversion(at, target) => {
+      argument = mention_argument(arguments, at)
       wants = signature.parameters[target].wants
-      "{mention(arguments, at)} can't be converted to {wants} for {signature.mention(target)}"
+      "{argument} can't be converted to {wants} for {signature.mention_parameter(target)}"
     }
   })
 }
@@ -80,13 +82,18 @@ pub fn Comparison.explain<Given: Owned + Shown, Wanted: Owned + Shown>(
   a = first.describe()
   b = second.describe()
   escaped(match self {
-    :unrelated(at) => "{a} and {b} are unrelated on {mention(arguments, at)}"
-    :both_ways(for_a, for_b) if for_a < for_b =>
-      "{mention(arguments, for_a)} favors {a}, but {mention(arguments, for_b)} favors {b}"
-    :both_ways(for_a, for_b) =>
-      "{mention(arguments, for_b)} favors {b}, but {mention(arguments, for_a)} favors {a}"
-    :wins_on_argument(:first, at) => "{a} beats {b} on {mention(arguments, at)}"
-    :wins_on_argument(:second, at) => "{b} beats {a} on {mention(arguments, at)}"
+    :unrelated(at) => "{a} and {b} are unrelated on {mention_argument(arguments, at)}"
+    :both_ways(for_a, for_b) => {
+      a_gain = mention_argument(arguments, for_a)
+      b_gain = mention_argument(arguments, for_b)
+      if for_a < for_b {
+        "{a_gain} favors {a}, but {b_gain} favors {b}"
+      } else {
+        "{b_gain} favors {b}, but {a_gain} favors {a}"
+      }
+    }
+    :wins_on_argument(:first, at) => "{a} beats {b} on {mention_argument(arguments, at)}"
+    :wins_on_argument(:second, at) => "{b} beats {a} on {mention_argument(arguments, at)}"
     :wins_by_rule(:first, rule) => "{a} beats {b} by {rule_text(rule)}"
     :wins_by_rule(:second, rule) => "{b} beats {a} by {rule_text(rule)}"
     :tied => "{a} and {b} are tied"
@@ -104,48 +111,55 @@ table rule_text(rule: TieRule) -> Str {
 pub fn Signature.describe<Wanted: Owned + Shown>(self) -> Text {
   claim controls_in(result).is_empty()
 
-  escaped("{@name}({@parameters.map(parameter => parameter_text(parameter)).join(", ")})")
-}
-
-fn parameter_text<Wanted: Owned + Shown>(parameter: Parameter<Wanted>) -> Text {
-  names = if parameter.other_names.is_empty() { parameter.name } else { names_text(parameter) }
-  label = match parameter.kind {
-    :required(passing) => "{passing_prefix(passing)}{names}"
-    :defaulted(passing) => "{passing_prefix(passing)}{names}?"
-    :variadic => "*{parameter.name}"
-    :named_variadic => "**{parameter.name}"
+  var text = "{@name}("
+  for at, parameter in @parameters {
+    if at > 0 { text.add(", ") }
+    add_parameter(edit text, parameter)
   }
 
-  "{label}: {parameter.wants}"
+  text.add(")")
+  escaped(text)
+}
+
+fn add_parameter<Wanted: Owned + Shown>(edit text: Text, parameter: Parameter<Wanted>) {
+  text.add(kind_prefix(parameter.kind))
+  add_names(edit text, parameter)
+  if parameter.kind is :defaulted(_) { text.add("?") }
+  text.add(": {parameter.wants}")
 }
 
 // Writes a parameter's own name, and each other that it answers to once, as in `minutes|m|mins`.
-fn names_text<Wanted: Owned>(parameter: Parameter<Wanted>) -> Text {
-  if not parameter.kind.answers_to_name() { return parameter.name }
-  var text = parameter.name, shown = Set<Text>()
+fn add_names<Wanted: Owned>(edit text: Text, parameter: Parameter<Wanted>) {
+  text.add(parameter.name)
+  if not parameter.kind.answers_to_name() { return }
+
+  var shown = Set<Text>()
   for other in parameter.other_names {
     if other != parameter.name and shown.add(other) { text.add("|{other}") }
   }
-
-  text
 }
 
-table passing_prefix(passing: Passing) -> Str {
-  :either      => ""
-  :by_position => "positional "
-  :by_name     => "named "
+fn kind_prefix(kind: Kind) -> Str {
+  match kind {
+    :required(:either) | :defaulted(:either) => ""
+    :required(:by_position) | :defaulted(:by_position) => "positional "
+    :required(:by_name) | :defaulted(:by_name) => "named "
+    :variadic => "*"
+    :named_variadic => "**"
+  }
 }
 
 fn argument_text<Given: Owned + Shown>(argument: Argument<Given>) -> Text {
   if argument.name is some(name) { "{name}: {argument.given}" } else { "{argument.given}" }
 }
 
-fn mention<Given: Owned + Shown>(arguments: [Argument<Given>], at: Size) -> Text {
+// Calls an argument by its number, and quotes it as it was typed.
+fn mention_argument<Given: Owned + Shown>(arguments: [Argument<Given>], at: Size) -> Text {
   "argument {at + 1} ({argument_text(arguments[at])})"
 }
 
 // Calls a parameter by its own name, and gives its number too if that's another's own name.
-fn Signature.mention(self, at: Size) -> Text {
+fn Signature.mention_parameter(self, at: Size) -> Text {
   name = @parameters[at].name
   is_shared = @parameters.count(other => other.name == name) > 1
   if is_shared { "parameter {at + 1} (`{name}`)" } else { "`{name}`" }
