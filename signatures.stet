@@ -140,13 +140,7 @@ pub fn Signature.new(
   var by_name = Map<Text, Size>(), collector: Size? = none, is_past_variadic = false
   for at, parameter in parameters {
     invariant if collector is some(place) { place < at }
-    invariant every word, place in by_name { place < at and answers_to(parameters[place], word) }
-    invariant every done in 0..at {
-      every word: Text {
-        if answers_to(parameters[done], word) { by_name.get(word) == done }
-      }
-    }
-
+    invariant is_index_up_to(by_name, parameters, at)
     invariant every done in 0..at {
       (parameters[done].kind is :named_variadic) == (collector == done)
     }
@@ -159,39 +153,80 @@ pub fn Signature.new(
       is_cut_off(parameters, at) == (collector is not none)
     }
 
-    if parameter.kind.answers_to_name() {
-      if by_name.get(parameter.name) is some(earlier) {
-        fail :duplicate_name(parameter.name, at, earlier)
+    match parameter.kind {
+      :required(:either | :by_name) | :defaulted(:either | :by_name) =>
+        register_names(edit by_name, parameters, at)
+      :required(:by_position) | :defaulted(:by_position) => {
+        if is_past_variadic { fail :unreachable(parameter.name, at) }
       }
-
-      by_name[parameter.name] = at
-      for listed, other in parameter.other_names {
-        invariant every word, place in by_name {
-          place <= at and answers_to(parameters[place], word)
-        }
-
-        invariant every done in 0..at {
-          every word: Text {
-            if answers_to(parameters[done], word) { by_name.get(word) == done }
-          }
-        }
-
-        invariant by_name.get(parameter.name) == at
-        invariant every done in 0..listed { by_name.get(parameter.other_names[done]) == at }
-
-        owner = by_name.get_or_insert(other, at)
-        if owner != at { fail :duplicate_name(other, at, owner) }
+      :variadic => {
+        if is_past_variadic { fail :unreachable(parameter.name, at) }
+        is_past_variadic = true
       }
-    } else if parameter.kind is :named_variadic {
-      if collector is not none { fail :unreachable(parameter.name, at) }
-      collector = at
-    } else {
-      if is_past_variadic { fail :unreachable(parameter.name, at) }
-      is_past_variadic = parameter.kind is :variadic
+      :named_variadic => {
+        if collector is not none { fail :unreachable(parameter.name, at) }
+        collector = at
+      }
     }
   }
 
   Signature { name, parameters, priority, by_name, collector }
+}
+
+// Adds the names of the parameter at `at` to the index of those before it. Its own comes first.
+fn register_names<Wanted: Owned>(
+  edit by_name: Map<Text, Size>,
+  parameters: [Parameter<Wanted>],
+  at: Size,
+) fails BadSignature {
+  proved require at < parameters.size, answers_to(parameters[at], parameters[at].name)
+  proved require is_index_up_to(by_name, parameters, at)
+  claim fails == repeats_a_name(parameters, at)
+  claim if succeeds { is_index_up_to(by_name, parameters, at + 1) }
+  claim if fails problem {
+    problem is :duplicate_name(name, blamed, earlier)
+      and blamed == at
+      and is_first_taken(parameters, at, name)
+      and earlier < at
+      and answers_to(parameters[earlier], name)
+  }
+
+  parameter = parameters[at]
+  register_name(edit by_name, parameter.name, at)
+  for listed, other in parameter.other_names {
+    invariant every word, place in by_name { place <= at and answers_to(parameters[place], word) }
+    invariant every done in 0..at {
+      every word: Text {
+        if answers_to(parameters[done], word) { by_name.get(word) == done }
+      }
+    }
+
+    invariant by_name.get(parameter.name) == at
+    invariant every done in 0..listed { by_name.get(parameter.other_names[done]) == at }
+
+    register_name(edit by_name, other, at)
+  }
+}
+
+// A parameter may repeat one of its names, but not take another's.
+fn register_name(edit by_name: Map<Text, Size>, name: Str, at: Size) fails BadSignature {
+  if by_name.put(name, at) is some(owner) and owner != at { fail :duplicate_name(name, at, owner) }
+}
+
+// Says whether `by_name` has just the names that the first `count` parameters answer to, each with
+// its parameter's position.
+spec fn is_index_up_to<Wanted: Owned>(
+  by_name: Map<Text, Size>,
+  parameters: [Parameter<Wanted>],
+  count: Int,
+) -> Bool {
+  count <= parameters.size
+    and every name, at in by_name { at < count and answers_to(parameters[at], name) }
+    and every at in 0..count {
+      every name: Text {
+        if answers_to(parameters[at], name) { by_name.get(name) == at }
+      }
+    }
 }
 
 // `given` is the argument's type, or whatever else the ranking function needs to know about it.
