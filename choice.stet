@@ -4,7 +4,7 @@ part of overloads
 
 // Says which of the two beats the other, if either does. Ranks are compared argument by argument
 // and never added up, so a gain on one argument can't pay for a loss on another.
-inline fn better_of<Wanted: Owned>(
+inline fn winner_without_subtypes<Wanted: Owned>(
   first: Candidate,
   second: Candidate,
   signatures: [Signature<Wanted>],
@@ -14,8 +14,8 @@ inline fn better_of<Wanted: Owned>(
   proved require first.binding.ranks.size == second.binding.ranks.size
   proved require collects_no_extra(first.binding.sources, first.binding.targets)
   proved require collects_no_extra(second.binding.sources, second.binding.targets)
-  claim (result == :first) == is_ahead(first, second, signatures, tie_rules)
-  claim (result == :second) == is_ahead(second, first, signatures, tie_rules)
+  claim (result == :first) == first.beats_without_subtypes(second, signatures, tie_rules)
+  claim (result == :second) == second.beats_without_subtypes(first, signatures, tie_rules)
 
   var first_gains = false, second_gains = false
   for at, rank in first.binding.ranks {
@@ -56,7 +56,9 @@ fn unbeaten<Wanted: Owned>(
   claim is_in_order(result)
   claim every kept in result { all.has(kept) }
   claim every kept in result {
-    every other in all { not is_ahead(other, kept, signatures, tie_rules) }
+    every other in all {
+      not other.beats_without_subtypes(kept, signatures, tie_rules)
+    }
   }
 
   claim every other in all { has_or_beats(result, other, signatures, tie_rules) }
@@ -66,7 +68,9 @@ fn unbeaten<Wanted: Owned>(
     invariant is_in_order(best)
     invariant every kept in best { all[..at].has(kept) }
     invariant every kept in best {
-      every other in all[..at] { not is_ahead(other, kept, signatures, tie_rules) }
+      every other in all[..at] {
+        not other.beats_without_subtypes(kept, signatures, tie_rules)
+      }
     }
 
     invariant every other in all[..at] { has_or_beats(best, other, signatures, tie_rules) }
@@ -74,24 +78,26 @@ fn unbeaten<Wanted: Owned>(
     // No rival beats another, so the first that the candidate beats or loses to settles its place.
     var side: Side? = none
     for rival in best {
-      side = better_of(rival, candidate, signatures, tie_rules)
+      side = winner_without_subtypes(rival, candidate, signatures, tie_rules)
       if side is not none { break }
     }
 
     if side == :first { continue }
     spec before = best
     if side == :second {
-      best.retain(rival => better_of(rival, candidate, signatures, tie_rules) != :second)
+      best.retain(
+        rival => winner_without_subtypes(rival, candidate, signatures, tie_rules) != :second
+      )
     }
 
     prove every kept in before {
-      best.has(kept) or is_ahead(all[at], kept, signatures, tie_rules)
+      best.has(kept) or all[at].beats_without_subtypes(kept, signatures, tie_rules)
     }
 
     best.push(candidate)
     prove best.has(all[at])
     prove every kept in before {
-      best.has(kept) or is_ahead(all[at], kept, signatures, tie_rules)
+      best.has(kept) or all[at].beats_without_subtypes(kept, signatures, tie_rules)
     }
 
     prove every other in all[..at] { has_or_beats(best, other, signatures, tie_rules) } by {
@@ -102,27 +108,18 @@ fn unbeaten<Wanted: Owned>(
   best
 }
 
-spec fn is_ahead<Wanted: Owned>(
-  a: Candidate,
-  b: Candidate,
-  signatures: [Signature<Wanted>],
-  rules: [TieRule],
-) -> Bool {
-  a.signature < signatures.size
-    and b.signature < signatures.size
-    and outranks(signatures[a.signature], a.binding, signatures[b.signature], b.binding, rules)
-}
-
-proof fn ahead_is_transitive<Wanted: Owned>(
+proof fn beating_chains_without_subtypes<Wanted: Owned>(
   a: Candidate,
   b: Candidate,
   c: Candidate,
   signatures: [Signature<Wanted>],
   rules: [TieRule],
 ) {
-  about is_ahead(a, b, signatures, rules), is_ahead(b, c, signatures, rules)
-  claim if is_ahead(a, b, signatures, rules) and is_ahead(b, c, signatures, rules) {
-    is_ahead(a, c, signatures, rules)
+  about a.beats_without_subtypes(b, signatures, rules),
+    b.beats_without_subtypes(c, signatures, rules)
+  claim if a.beats_without_subtypes(b, signatures, rules)
+      and b.beats_without_subtypes(c, signatures, rules) {
+    a.beats_without_subtypes(c, signatures, rules)
   }
 }
 
@@ -132,7 +129,9 @@ spec fn has_or_beats<Wanted: Owned>(
   signatures: [Signature<Wanted>],
   rules: [TieRule],
 ) -> Bool {
-  any kept in best { kept == other or is_ahead(kept, other, signatures, rules) }
+  any kept in best {
+    kept == other or kept.beats_without_subtypes(other, signatures, rules)
+  }
 }
 
 // A newcomer beats whatever the candidates that it displaces did.
@@ -146,19 +145,21 @@ proof fn still_beaten<Wanted: Owned>(
 ) {
   require has_or_beats(before, other, signatures, rules), after.has(newcomer)
   require every kept in before {
-    after.has(kept) or is_ahead(newcomer, kept, signatures, rules)
+    after.has(kept) or newcomer.beats_without_subtypes(kept, signatures, rules)
   }
 
   claim has_or_beats(after, other, signatures, rules)
 }
 
-proof fn never_outranks_both_ways<Wanted: Owned>(
+proof fn never_beats_both_ways_without_subtypes<Wanted: Owned>(
   a: Signature<Wanted>,
   a_fit: Binding,
   b: Signature<Wanted>,
   b_fit: Binding,
   rules: [TieRule],
 ) {
-  about outranks(a, a_fit, b, b_fit, rules), outranks(b, b_fit, a, a_fit, rules)
-  claim not (outranks(a, a_fit, b, b_fit, rules) and outranks(b, b_fit, a, a_fit, rules))
+  about beats_without_subtypes(a, a_fit, b, b_fit, rules),
+    beats_without_subtypes(b, b_fit, a, a_fit, rules)
+  claim not (beats_without_subtypes(a, a_fit, b, b_fit, rules)
+    and beats_without_subtypes(b, b_fit, a, a_fit, rules))
 }

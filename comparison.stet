@@ -65,8 +65,9 @@ pub fn compare<Given: Owned, Wanted: Owned, E>(
       and result is some(answer)
       and bind(first, arguments, rank) is :fits(a)
       and bind(second, arguments, rank) is :fits(b) {
-    (answer.winner() == :first) == beats(first, a, second, b, is_as_narrow, tie_rules)
-      and (answer.winner() == :second) == beats(second, b, first, a, is_as_narrow, tie_rules)
+    (answer.winner() == :first) == beats_with_subtypes(first, a, second, b, is_as_narrow, tie_rules)
+      and (answer.winner() == :second)
+        == beats_with_subtypes(second, b, first, a, is_as_narrow, tie_rules)
   }
 
   // The second is tried even if the first doesn't fit, since `rank` may fail on it.
@@ -97,8 +98,9 @@ fn compare_fits<Wanted: Owned, E>(
   }
 
   claim if succeeds {
-    (result.winner() == :first) == beats(a, a_fit, b, b_fit, is_as_narrow, tie_rules)
-      and (result.winner() == :second) == beats(b, b_fit, a, a_fit, is_as_narrow, tie_rules)
+    (result.winner() == :first) == beats_with_subtypes(a, a_fit, b, b_fit, is_as_narrow, tie_rules)
+      and (result.winner() == :second)
+        == beats_with_subtypes(b, b_fit, a, a_fit, is_as_narrow, tie_rules)
   }
 
   var favors_a: Size? = none, favors_b: Size? = none

@@ -36,7 +36,13 @@ pub fn resolve<Given: Owned, Wanted: Owned, E>(
       and bind(signatures[winner.signature], arguments, rank) == :fits(winner.binding)
       and every at, other in signatures {
         if at != winner.signature and bind(other, arguments, rank) is :fits(binding) {
-          outranks(signatures[winner.signature], winner.binding, other, binding, tie_rules)
+          beats_without_subtypes(
+            signatures[winner.signature],
+            winner.binding,
+            other,
+            binding,
+            tie_rules,
+          )
         }
       }
   }
@@ -47,7 +53,7 @@ pub fn resolve<Given: Owned, Wanted: Owned, E>(
         and bind(signature, arguments, rank) is :fits(fit)
         and every place, other in signatures {
           if place != at and bind(other, arguments, rank) is :fits(binding) {
-            outranks(signature, fit, other, binding, tie_rules)
+            beats_without_subtypes(signature, fit, other, binding, tie_rules)
           }
         } {
       result is :chosen(winner) and winner.signature == at
@@ -61,7 +67,13 @@ pub fn resolve<Given: Owned, Wanted: Owned, E>(
         and bind(signatures[rival.signature], arguments, rank) == :fits(rival.binding)
         and every other in signatures {
           if bind(other, arguments, rank) is :fits(binding) {
-            not outranks(other, binding, signatures[rival.signature], rival.binding, tie_rules)
+            not beats_without_subtypes(
+              other,
+              binding,
+              signatures[rival.signature],
+              rival.binding,
+              tie_rules,
+            )
           }
         }
     }
@@ -73,7 +85,13 @@ pub fn resolve<Given: Owned, Wanted: Owned, E>(
       if bind(other, arguments, rank) is :fits(binding) {
         any rival in rivals {
           rival.signature == at
-            or outranks(signatures[rival.signature], rival.binding, other, binding, tie_rules)
+            or beats_without_subtypes(
+              signatures[rival.signature],
+              rival.binding,
+              other,
+              binding,
+              tie_rules,
+            )
         }
       }
     }
@@ -117,7 +135,7 @@ pub fn resolve_with_subtypes<Given: Owned, Wanted: Owned, E>(
       and bind(signatures[winner.signature], arguments, rank) == :fits(winner.binding)
       and every at, other in signatures {
         if at != winner.signature and bind(other, arguments, rank) is :fits(binding) {
-          beats(
+          beats_with_subtypes(
             signatures[winner.signature],
             winner.binding,
             other,
@@ -135,7 +153,7 @@ pub fn resolve_with_subtypes<Given: Owned, Wanted: Owned, E>(
         and bind(signature, arguments, rank) is :fits(fit)
         and every place, other in signatures {
           if place != at and bind(other, arguments, rank) is :fits(binding) {
-            beats(signature, fit, other, binding, is_as_narrow, tie_rules)
+            beats_with_subtypes(signature, fit, other, binding, is_as_narrow, tie_rules)
           }
         } {
       result is :chosen(winner) and winner.signature == at
@@ -155,7 +173,7 @@ pub fn resolve_with_subtypes<Given: Owned, Wanted: Owned, E>(
     every rival in rivals {
       every other in signatures {
         if bind(other, arguments, rank) is :fits(binding)
-            and beats(
+            and beats_with_subtypes(
               other,
               binding,
               signatures[rival.signature],
@@ -165,7 +183,7 @@ pub fn resolve_with_subtypes<Given: Owned, Wanted: Owned, E>(
             ) {
           any third in signatures {
             bind(third, arguments, rank) is :fits(fit)
-              and beats(third, fit, other, binding, is_as_narrow, tie_rules)
+              and beats_with_subtypes(third, fit, other, binding, is_as_narrow, tie_rules)
           }
         }
       }
@@ -178,7 +196,7 @@ pub fn resolve_with_subtypes<Given: Owned, Wanted: Owned, E>(
       if bind(other, arguments, rank) is :fits(binding) {
         any rival in rivals {
           rival.signature == at
-            or (beats(
+            or (beats_with_subtypes(
               signatures[rival.signature],
               rival.binding,
               other,
@@ -188,7 +206,7 @@ pub fn resolve_with_subtypes<Given: Owned, Wanted: Owned, E>(
             )
               and every third in signatures {
                 if bind(third, arguments, rank) is :fits(fit) {
-                  not beats(
+                  not beats_with_subtypes(
                     third,
                     fit,
                     signatures[rival.signature],
@@ -223,7 +241,7 @@ pub fn resolve_with_subtypes<Given: Owned, Wanted: Owned, E>(
     if not has_lost(leader, candidates, signatures, is_as_narrow, tie_rules) {
       best.has(leader) and every third in signatures {
         if bind(third, arguments, rank) is :fits(fit) {
-          not beats(
+          not beats_with_subtypes(
             third,
             fit,
             signatures[leader.signature],
@@ -240,7 +258,14 @@ pub fn resolve_with_subtypes<Given: Owned, Wanted: Owned, E>(
     if has_lost(loser, candidates, signatures, is_as_narrow, tie_rules) {
       any third in signatures {
         bind(third, arguments, rank) is :fits(fit)
-          and beats(third, fit, signatures[loser.signature], loser.binding, is_as_narrow, tie_rules)
+          and beats_with_subtypes(
+            third,
+            fit,
+            signatures[loser.signature],
+            loser.binding,
+            is_as_narrow,
+            tie_rules,
+          )
       }
     }
   }
@@ -248,7 +273,7 @@ pub fn resolve_with_subtypes<Given: Owned, Wanted: Owned, E>(
   prove every kept in best {
     every at, other in signatures {
       if bind(other, arguments, rank) is :fits(binding)
-          and beats(
+          and beats_with_subtypes(
             other,
             binding,
             signatures[kept.signature],

@@ -1,7 +1,8 @@
 // Laws about more than one call. This file is only here for its proofs, and users can't import it.
 import ./overloads {
-  Argument, Candidate, Resolution, Signature, TieRule, beats, bind, compare, has_only_line_feeds,
-  is_better, outranks, resolve, resolve_with_subtypes, usual_tie_rules, Binding, Comparison, Fit,
+  Argument, Candidate, Resolution, Signature, TieRule, beats_with_subtypes, bind, compare,
+  has_only_line_feeds, collected_count, default_count, variadic_count, ranks_no_worse,
+  beats_without_subtypes, resolve, resolve_with_subtypes, usual_tie_rules, Binding, Comparison, Fit,
   Misfit, answers_to, fills_each, is_placement, is_reason, is_true_of, keeps_call_order,
   starts_placement, uses_each_once,
 }
@@ -96,7 +97,7 @@ pub fn resolve_with_subtypes_in_both_orders(
     prove identical(shuffled[places[rival.signature]], own)
     prove bind(shuffled[places[rival.signature]], arguments, rank) == :fits(rival.binding)
     prove every leader in others {
-      if beats(
+      if beats_with_subtypes(
         shuffled[leader.signature],
         leader.binding,
         own,
@@ -106,7 +107,7 @@ pub fn resolve_with_subtypes_in_both_orders(
       ) {
         any third in shuffled {
           bind(third, arguments, rank) is :fits(fit)
-            and beats(
+            and beats_with_subtypes(
               third,
               fit,
               shuffled[leader.signature],
@@ -121,7 +122,14 @@ pub fn resolve_with_subtypes_in_both_orders(
       prove any at, third in declared {
         identical(shuffled[places[at]], third)
           and bind(third, arguments, rank) is :fits(fit)
-          and beats(third, fit, shuffled[leader.signature], leader.binding, is_as_narrow, tie_rules)
+          and beats_with_subtypes(
+            third,
+            fit,
+            shuffled[leader.signature],
+            leader.binding,
+            is_as_narrow,
+            tie_rules,
+          )
       }
     }
   }
@@ -300,8 +308,8 @@ pub fn resolve_with_subtypes_under_both_names(
   prove every i in 0..a.size {
     every j in 0..a.size {
       if bind(a[i], a_call, rank) is :fits(x) and bind(a[j], a_call, rank) is :fits(y) {
-        beats(a[i], x, a[j], y, is_as_narrow, tie_rules)
-          == beats(b[i], x, b[j], y, is_as_narrow, tie_rules)
+        beats_with_subtypes(a[i], x, a[j], y, is_as_narrow, tie_rules)
+          == beats_with_subtypes(b[i], x, b[j], y, is_as_narrow, tie_rules)
       }
     }
   }
@@ -314,7 +322,7 @@ pub fn resolve_with_subtypes_under_both_names(
   // As under a shuffle, whatever beats a rival is beaten under either set of names.
   prove every rival in rivals { is_tied(after, rival.signature) } by {
     prove every leader in others {
-      if beats(
+      if beats_with_subtypes(
         b[leader.signature],
         leader.binding,
         b[rival.signature],
@@ -324,14 +332,28 @@ pub fn resolve_with_subtypes_under_both_names(
       ) {
         any third in b {
           bind(third, b_call, rank) is :fits(fit)
-            and beats(third, fit, b[leader.signature], leader.binding, is_as_narrow, tie_rules)
+            and beats_with_subtypes(
+              third,
+              fit,
+              b[leader.signature],
+              leader.binding,
+              is_as_narrow,
+              tie_rules,
+            )
         }
       }
     } by {
       prove bind(a[leader.signature], a_call, rank) == :fits(leader.binding)
       prove any at, third in a {
         bind(third, a_call, rank) is :fits(fit)
-          and beats(third, fit, a[leader.signature], leader.binding, is_as_narrow, tie_rules)
+          and beats_with_subtypes(
+            third,
+            fit,
+            a[leader.signature],
+            leader.binding,
+            is_as_narrow,
+            tie_rules,
+          )
       }
     }
   }
@@ -339,7 +361,9 @@ pub fn resolve_with_subtypes_under_both_names(
   (before, after)
 }
 
-// With equal priorities and no list of tie rules, only the bindings decide.
+// With `usual_tie_rules`, equal priorities and no subtype test, only the bindings decide. Ranks
+// come first, then fewer collected arguments, then fewer variadic parameters, and then fewer
+// defaults.
 pub proof fn usual_rules_need_only_bindings(
   a: Signature<Int>,
   a_fit: Binding,
@@ -347,7 +371,13 @@ pub proof fn usual_rules_need_only_bindings(
   b_fit: Binding,
 ) {
   require a.priority == b.priority
-  claim outranks(a, a_fit, b, b_fit, usual_tie_rules) == is_better(a_fit, b_fit)
+  claim beats_without_subtypes(a, a_fit, b, b_fit, usual_tie_rules)
+    == (ranks_no_worse(a_fit, b_fit)
+      and (not ranks_no_worse(b_fit, a_fit) or tie_counts(a_fit) < tie_counts(b_fit)))
+}
+
+pub spec fn tie_counts(fit: Binding) -> (Int, Int, Int) {
+  (collected_count(fit.sources), variadic_count(fit.sources), default_count(fit.sources))
 }
 
 // Without a subtype test, `compare` says that one wins exactly when it does for `resolve`.
@@ -361,8 +391,8 @@ pub fn compare_without_a_test(
   claim if result is some(answer)
       and bind(first, arguments, rank) is :fits(a)
       and bind(second, arguments, rank) is :fits(b) {
-    (answer.winner() == :first) == outranks(first, a, second, b, tie_rules)
-      and (answer.winner() == :second) == outranks(second, b, first, a, tie_rules)
+    (answer.winner() == :first) == beats_without_subtypes(first, a, second, b, tie_rules)
+      and (answer.winner() == :second) == beats_without_subtypes(second, b, first, a, tie_rules)
   }
 
   compare(first, second, arguments, rank, tie_rules: tie_rules)

@@ -271,26 +271,6 @@ pub spec fn wins_tie<Wanted: Owned>(
   any at in 0..rules.size { wins_by_rule(a, a_fit, b, b_fit, rules, at) }
 }
 
-// Says whether `a` beats `b` when there's no subtype test.
-pub spec fn outranks<Wanted: Owned>(
-  a: Signature<Wanted>,
-  a_fit: Binding,
-  b: Signature<Wanted>,
-  b_fit: Binding,
-  rules: [TieRule],
-) -> Bool {
-  ranks_no_worse(a_fit, b_fit)
-    and (not ranks_no_worse(b_fit, a_fit) or wins_tie(a, a_fit, b, b_fit, rules))
-}
-
-// The same, for equal priorities and the usual tie rules.
-pub spec fn is_better(a: Binding, b: Binding) -> Bool {
-  ranks_no_worse(a, b)
-    and (not ranks_no_worse(b, a)
-      or (collected_count(a.sources), variadic_count(a.sources), default_count(a.sources))
-        < (collected_count(b.sources), variadic_count(b.sources), default_count(b.sources)))
-}
-
 // Says whether a binding's positions are in range for a signature.
 pub spec fn is_fit_of<Wanted: Owned>(signature: Signature<Wanted>, fit: Binding) -> Bool {
   fit.targets.size == fit.ranks.size
@@ -335,8 +315,22 @@ pub spec fn is_as_good_up_to<Wanted: Owned, E>(
   every at in 0..count { is_as_good_on(a, a_fit, b, b_fit, is_as_narrow, at) }
 }
 
-// Says whether `a` is level or better on every argument, and is better on one or wins the tie.
-pub spec fn beats<Wanted: Owned, E>(
+// Says whether `a` beats `b` when there's no subtype test. It ranks no worse on any argument, and
+// ranks better on one or wins the tie.
+pub spec fn beats_without_subtypes<Wanted: Owned>(
+  a: Signature<Wanted>,
+  a_fit: Binding,
+  b: Signature<Wanted>,
+  b_fit: Binding,
+  rules: [TieRule],
+) -> Bool {
+  ranks_no_worse(a_fit, b_fit)
+    and (not ranks_no_worse(b_fit, a_fit) or wins_tie(a, a_fit, b, b_fit, rules))
+}
+
+// Says whether `a` beats `b` under a subtype test. It's level or better on every argument, and is
+// better on one or wins the tie.
+pub spec fn beats_with_subtypes<Wanted: Owned, E>(
   a: Signature<Wanted>,
   a_fit: Binding,
   b: Signature<Wanted>,
@@ -348,6 +342,33 @@ pub spec fn beats<Wanted: Owned, E>(
     and is_as_good_up_to(a, a_fit, b, b_fit, is_as_narrow, a_fit.ranks.size)
     and (not is_as_good_up_to(b, b_fit, a, a_fit, is_as_narrow, a_fit.ranks.size)
       or wins_tie(a, a_fit, b, b_fit, rules))
+}
+
+// `beats_without_subtypes`, for two candidates that hold positions in `signatures`.
+pub spec fn Candidate.beats_without_subtypes<Wanted: Owned>(
+  self,
+  other: Candidate,
+  signatures: [Signature<Wanted>],
+  rules: [TieRule],
+) -> Bool {
+  if @signature >= signatures.size or other.signature >= signatures.size { return false }
+  a = signatures[@signature]
+  b = signatures[other.signature]
+  beats_without_subtypes(a, @binding, b, other.binding, rules)
+}
+
+// `beats_with_subtypes`, for two candidates that hold positions in `signatures`.
+pub spec fn Candidate.beats_with_subtypes<Wanted: Owned, E>(
+  self,
+  other: Candidate,
+  signatures: [Signature<Wanted>],
+  is_as_narrow: fn(Wanted, Wanted) -> Bool fails E,
+  rules: [TieRule],
+) -> Bool {
+  if @signature >= signatures.size or other.signature >= signatures.size { return false }
+  a = signatures[@signature]
+  b = signatures[other.signature]
+  beats_with_subtypes(a, @binding, b, other.binding, is_as_narrow, rules)
 }
 
 // Says whether the two are unrelated on none of the first `count` arguments.

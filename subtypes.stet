@@ -31,7 +31,7 @@ fn rivals_among<Wanted: Owned, E>(
     every other in candidates {
       any kept in result {
         kept == other
-          or (prevails(kept, other, signatures, is_as_narrow, tie_rules)
+          or (kept.beats_with_subtypes(other, signatures, is_as_narrow, tie_rules)
             and not has_lost(kept, candidates, signatures, is_as_narrow, tie_rules))
       }
     }
@@ -41,7 +41,7 @@ fn rivals_among<Wanted: Owned, E>(
   claim every top in candidates {
     if succeeds {
       (result.size == 1 and result[0] == top) == every other in candidates {
-        other == top or prevails(top, other, signatures, is_as_narrow, tie_rules)
+        other == top or top.beats_with_subtypes(other, signatures, is_as_narrow, tie_rules)
       }
     }
   }
@@ -54,7 +54,7 @@ fn rivals_among<Wanted: Owned, E>(
     invariant every at in 0..candidates.size {
       is_beaten[at]
         == (at < later and any other in 0..later {
-          prevails(candidates[other], candidates[at], signatures, is_as_narrow, tie_rules)
+          candidates[other].beats_with_subtypes(candidates[at], signatures, is_as_narrow, tie_rules)
         })
     }
 
@@ -62,18 +62,24 @@ fn rivals_among<Wanted: Owned, E>(
       invariant is_beaten.size == candidates.size
       invariant every at in later + 1..candidates.size { not is_beaten[at] }
       invariant is_beaten[later] == any other in 0..earlier {
-        prevails(candidates[other], b, signatures, is_as_narrow, tie_rules)
+        candidates[other].beats_with_subtypes(b, signatures, is_as_narrow, tie_rules)
       }
 
       invariant every at in 0..later {
         is_beaten[at]
-          == ((at < earlier and prevails(b, candidates[at], signatures, is_as_narrow, tie_rules))
+          == ((at < earlier
+              and b.beats_with_subtypes(candidates[at], signatures, is_as_narrow, tie_rules))
             or any other in 0..later {
-              prevails(candidates[other], candidates[at], signatures, is_as_narrow, tie_rules)
+              candidates[other].beats_with_subtypes(
+                candidates[at],
+                signatures,
+                is_as_narrow,
+                tie_rules,
+              )
             })
       }
 
-      side = winner_of(a, b, signatures, is_as_narrow, tie_rules) else continue
+      side = winner_with_subtypes(a, b, signatures, is_as_narrow, tie_rules) else continue
       is_beaten[if side == :first { later } else { earlier }] = true
     }
   }
@@ -100,11 +106,14 @@ fn rivals_among<Wanted: Owned, E>(
         invariant not is_out
         invariant every done in 0..other {
           is_beaten[done]
-            or not prevails(candidates[done], candidate, signatures, is_as_narrow, tie_rules)
+            or not candidates[done].beats_with_subtypes(
+              candidate, signatures, is_as_narrow, tie_rules,
+            )
         }
 
         if is_beaten[other] { continue }
-        is_out = winner_of(leader, candidate, signatures, is_as_narrow, tie_rules) == :first
+        is_out =
+          winner_with_subtypes(leader, candidate, signatures, is_as_narrow, tie_rules) == :first
         if is_out { break }
       }
     }
@@ -119,7 +128,7 @@ fn rivals_among<Wanted: Owned, E>(
 
   prove every top in candidates {
     if every other in candidates {
-      other == top or prevails(top, other, signatures, is_as_narrow, tie_rules)
+      other == top or top.beats_with_subtypes(other, signatures, is_as_narrow, tie_rules)
     } {
       rivals.size == 1 and rivals[0] == top
     }
@@ -133,7 +142,7 @@ fn rivals_among<Wanted: Owned, E>(
   rivals
 }
 
-fn winner_of<Wanted: Owned, E>(
+fn winner_with_subtypes<Wanted: Owned, E>(
   a: Candidate,
   b: Candidate,
   signatures: [Signature<Wanted>],
@@ -145,11 +154,11 @@ fn winner_of<Wanted: Owned, E>(
     is_fit_of(signatures[b.signature], b.binding)
   proved require a.binding.ranks.size == b.binding.ranks.size
   claim if succeeds {
-    (result == :first) == prevails(a, b, signatures, is_as_narrow, tie_rules)
+    (result == :first) == a.beats_with_subtypes(b, signatures, is_as_narrow, tie_rules)
   }
 
   claim if succeeds {
-    (result == :second) == prevails(b, a, signatures, is_as_narrow, tie_rules)
+    (result == :second) == b.beats_with_subtypes(a, signatures, is_as_narrow, tie_rules)
   }
 
   compare_fits(
@@ -174,25 +183,6 @@ spec fn are_comparable<Wanted: Owned>(
   }
 }
 
-spec fn prevails<Wanted: Owned, E>(
-  a: Candidate,
-  b: Candidate,
-  signatures: [Signature<Wanted>],
-  is_as_narrow: fn(Wanted, Wanted) -> Bool fails E,
-  rules: [TieRule],
-) -> Bool {
-  a.signature < signatures.size
-    and b.signature < signatures.size
-    and beats(
-      signatures[a.signature],
-      a.binding,
-      signatures[b.signature],
-      b.binding,
-      is_as_narrow,
-      rules,
-    )
-}
-
 spec fn has_lost<Wanted: Owned, E>(
   candidate: Candidate,
   all: [Candidate],
@@ -200,7 +190,9 @@ spec fn has_lost<Wanted: Owned, E>(
   is_as_narrow: fn(Wanted, Wanted) -> Bool fails E,
   rules: [TieRule],
 ) -> Bool {
-  any other in all { prevails(other, candidate, signatures, is_as_narrow, rules) }
+  any other in all {
+    other.beats_with_subtypes(candidate, signatures, is_as_narrow, rules)
+  }
 }
 
 // Says whether a candidate that nothing beats beats this one.
@@ -212,12 +204,12 @@ spec fn is_knocked_out<Wanted: Owned, E>(
   rules: [TieRule],
 ) -> Bool {
   any other in all {
-    prevails(other, candidate, signatures, is_as_narrow, rules)
+    other.beats_with_subtypes(candidate, signatures, is_as_narrow, rules)
       and not has_lost(other, all, signatures, is_as_narrow, rules)
   }
 }
 
-proof fn never_beats_both_ways<Wanted: Owned, E>(
+proof fn never_beats_both_ways_with_subtypes<Wanted: Owned, E>(
   a: Signature<Wanted>,
   a_fit: Binding,
   b: Signature<Wanted>,
@@ -225,8 +217,8 @@ proof fn never_beats_both_ways<Wanted: Owned, E>(
   is_as_narrow: fn(Wanted, Wanted) -> Bool fails E,
   rules: [TieRule],
 ) {
-  about beats(a, a_fit, b, b_fit, is_as_narrow, rules),
-    beats(b, b_fit, a, a_fit, is_as_narrow, rules)
-  claim not (beats(a, a_fit, b, b_fit, is_as_narrow, rules)
-    and beats(b, b_fit, a, a_fit, is_as_narrow, rules))
+  about beats_with_subtypes(a, a_fit, b, b_fit, is_as_narrow, rules),
+    beats_with_subtypes(b, b_fit, a, a_fit, is_as_narrow, rules)
+  claim not (beats_with_subtypes(a, a_fit, b, b_fit, is_as_narrow, rules)
+    and beats_with_subtypes(b, b_fit, a, a_fit, is_as_narrow, rules))
 }
