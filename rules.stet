@@ -110,14 +110,7 @@ pub spec fn is_placement<Given: Owned, Wanted: Owned>(
   targets: [Size],
 ) -> Bool {
   targets.size == arguments.size
-    and every at in 0..arguments.size {
-      belongs_to(parameters, targets[..at], arguments[at].name, targets[at])
-    }
-    and every at in 0..arguments.size {
-      every before in 0..at {
-        arguments[at].name is none or arguments[before].name != arguments[at].name
-      }
-    }
+    and starts_placement(parameters, arguments, targets)
     and every at in 0..parameters.size {
       if parameters[at].kind is :required(_) { targets.has(at) }
     }
