@@ -32,28 +32,21 @@ pub fn resolve<Given: Owned, Wanted: Owned, E>(
 
   // The winner fits, and beats every other signature that does.
   claim if succeeds and result is :chosen(winner) {
-    winner.signature < signatures.size
-      and bind(signatures[winner.signature], arguments, rank) == :fits(winner.binding)
-      and every at, other in signatures {
-        if at != winner.signature and bind(other, arguments, rank) is :fits(binding) {
-          beats_without_subtypes(
-            signatures[winner.signature],
-            winner.binding,
-            other,
-            binding,
-            tie_rules,
-          )
+    candidate_at(winner.signature, signatures, arguments, rank) == winner
+      and every at in 0..signatures.size {
+        if at != winner.signature and candidate_at(at, signatures, arguments, rank) is some(other) {
+          winner.beats_without_subtypes(other, signatures, tie_rules)
         }
       }
   }
 
   // If one beats all the others, it's the winner.
-  claim every at, signature in signatures {
+  claim every at in 0..signatures.size {
     if succeeds
-        and bind(signature, arguments, rank) is :fits(fit)
-        and every place, other in signatures {
-          if place != at and bind(other, arguments, rank) is :fits(binding) {
-            beats_without_subtypes(signature, fit, other, binding, tie_rules)
+        and candidate_at(at, signatures, arguments, rank) is some(top)
+        and every place in 0..signatures.size {
+          if place != at and candidate_at(place, signatures, arguments, rank) is some(other) {
+            top.beats_without_subtypes(other, signatures, tie_rules)
           }
         } {
       result is :chosen(winner) and winner.signature == at
@@ -63,35 +56,17 @@ pub fn resolve<Given: Owned, Wanted: Owned, E>(
   // There are two or more rivals. Each fits, and no signature beats it.
   claim if succeeds and result is :ambiguous(rivals) {
     rivals.size >= 2 and is_in_order(rivals) and every rival in rivals {
-      rival.signature < signatures.size
-        and bind(signatures[rival.signature], arguments, rank) == :fits(rival.binding)
-        and every other in signatures {
-          if bind(other, arguments, rank) is :fits(binding) {
-            not beats_without_subtypes(
-              other,
-              binding,
-              signatures[rival.signature],
-              rival.binding,
-              tie_rules,
-            )
-          }
-        }
+      candidate_at(rival.signature, signatures, arguments, rank) == rival
+        and not rival.is_beaten_without_subtypes(signatures, arguments, rank, tie_rules)
     }
   }
 
   // A signature that fits is only left out of the rivals if one of them beats it.
   claim if succeeds and result is :ambiguous(rivals) {
-    every at, other in signatures {
-      if bind(other, arguments, rank) is :fits(binding) {
+    every at in 0..signatures.size {
+      if candidate_at(at, signatures, arguments, rank) is some(other) {
         any rival in rivals {
-          rival.signature == at
-            or beats_without_subtypes(
-              signatures[rival.signature],
-              rival.binding,
-              other,
-              binding,
-              tie_rules,
-            )
+          rival.signature == at or rival.beats_without_subtypes(other, signatures, tie_rules)
         }
       }
     }
@@ -131,29 +106,22 @@ pub fn resolve_with_subtypes<Given: Owned, Wanted: Owned, E>(
 
   // The winner fits, and beats every other signature that does, so it ranks at least as well.
   claim if succeeds and result is :chosen(winner) {
-    winner.signature < signatures.size
-      and bind(signatures[winner.signature], arguments, rank) == :fits(winner.binding)
-      and every at, other in signatures {
-        if at != winner.signature and bind(other, arguments, rank) is :fits(binding) {
-          beats_with_subtypes(
-            signatures[winner.signature],
-            winner.binding,
-            other,
-            binding,
-            is_as_narrow,
-            tie_rules,
-          ) and ranks_no_worse(winner.binding, binding)
+    candidate_at(winner.signature, signatures, arguments, rank) == winner
+      and every at in 0..signatures.size {
+        if at != winner.signature and candidate_at(at, signatures, arguments, rank) is some(other) {
+          winner.beats_with_subtypes(other, signatures, is_as_narrow, tie_rules)
+            and ranks_no_worse(winner.binding, other.binding)
         }
       }
   }
 
   // If one beats all the others, it's the winner.
-  claim every at, signature in signatures {
+  claim every at in 0..signatures.size {
     if succeeds
-        and bind(signature, arguments, rank) is :fits(fit)
-        and every place, other in signatures {
-          if place != at and bind(other, arguments, rank) is :fits(binding) {
-            beats_with_subtypes(signature, fit, other, binding, is_as_narrow, tie_rules)
+        and candidate_at(at, signatures, arguments, rank) is some(top)
+        and every place in 0..signatures.size {
+          if place != at and candidate_at(place, signatures, arguments, rank) is some(other) {
+            top.beats_with_subtypes(other, signatures, is_as_narrow, tie_rules)
           }
         } {
       result is :chosen(winner) and winner.signature == at
@@ -163,59 +131,29 @@ pub fn resolve_with_subtypes<Given: Owned, Wanted: Owned, E>(
   // There are two or more rivals, and each fits.
   claim if succeeds and result is :ambiguous(rivals) {
     rivals.size >= 2 and is_in_order(rivals) and every rival in rivals {
-      rival.signature < signatures.size
-        and bind(signatures[rival.signature], arguments, rank) == :fits(rival.binding)
+      candidate_at(rival.signature, signatures, arguments, rank) == rival
     }
   }
 
   // Whatever beats a rival is beaten itself.
   claim if succeeds and result is :ambiguous(rivals) {
     every rival in rivals {
-      every other in signatures {
-        if bind(other, arguments, rank) is :fits(binding)
-            and beats_with_subtypes(
-              other,
-              binding,
-              signatures[rival.signature],
-              rival.binding,
-              is_as_narrow,
-              tie_rules,
-            ) {
-          any third in signatures {
-            bind(third, arguments, rank) is :fits(fit)
-              and beats_with_subtypes(third, fit, other, binding, is_as_narrow, tie_rules)
-          }
+      every at in 0..signatures.size {
+        if candidate_at(at, signatures, arguments, rank) is some(other)
+            and other.beats_with_subtypes(rival, signatures, is_as_narrow, tie_rules) {
+          other.is_beaten_with_subtypes(signatures, arguments, rank, is_as_narrow, tie_rules)
         }
       }
     }
   }
 
-  // A signature that fits is only left out of the rivals if one that nothing beats beats it.
+  // A signature that fits is only left out of the rivals if an unbeaten one beats it.
   claim if succeeds and result is :ambiguous(rivals) {
-    every at, other in signatures {
-      if bind(other, arguments, rank) is :fits(binding) {
-        any rival in rivals {
-          rival.signature == at
-            or (beats_with_subtypes(
-              signatures[rival.signature],
-              rival.binding,
-              other,
-              binding,
-              is_as_narrow,
-              tie_rules,
-            )
-              and every third in signatures {
-                if bind(third, arguments, rank) is :fits(fit) {
-                  not beats_with_subtypes(
-                    third,
-                    fit,
-                    signatures[rival.signature],
-                    rival.binding,
-                    is_as_narrow,
-                    tie_rules,
-                  )
-                }
-              })
+    every at in 0..signatures.size {
+      if candidate_at(at, signatures, arguments, rank) is some(other) {
+        rivals.has(other) or any rival in rivals {
+          not rival.is_beaten_with_subtypes(signatures, arguments, rank, is_as_narrow, tie_rules)
+            and rival.beats_with_subtypes(other, signatures, is_as_narrow, tie_rules)
         }
       }
     }
@@ -237,57 +175,9 @@ pub fn resolve_with_subtypes<Given: Owned, Wanted: Owned, E>(
 
   (candidates, misfits) = bind_each(signatures, arguments, rank)
   best = rivals_among(candidates, signatures, is_as_narrow, tie_rules)
-  prove every leader in candidates {
-    if not has_lost(leader, candidates, signatures, is_as_narrow, tie_rules) {
-      best.has(leader) and every third in signatures {
-        if bind(third, arguments, rank) is :fits(fit) {
-          not beats_with_subtypes(
-            third,
-            fit,
-            signatures[leader.signature],
-            leader.binding,
-            is_as_narrow,
-            tie_rules,
-          )
-        }
-      }
-    }
-  }
-
-  prove every loser in candidates {
-    if has_lost(loser, candidates, signatures, is_as_narrow, tie_rules) {
-      any third in signatures {
-        bind(third, arguments, rank) is :fits(fit)
-          and beats_with_subtypes(
-            third,
-            fit,
-            signatures[loser.signature],
-            loser.binding,
-            is_as_narrow,
-            tie_rules,
-          )
-      }
-    }
-  }
-
-  prove every kept in best {
-    every at, other in signatures {
-      if bind(other, arguments, rank) is :fits(binding)
-          and beats_with_subtypes(
-            other,
-            binding,
-            signatures[kept.signature],
-            kept.binding,
-            is_as_narrow,
-            tie_rules,
-          ) {
-        any loser in candidates {
-          loser.signature == at
-            and loser.binding == binding
-            and has_lost(loser, candidates, signatures, is_as_narrow, tie_rules)
-        }
-      }
-    }
+  prove every other in candidates {
+    has_lost(other, candidates, signatures, is_as_narrow, tie_rules)
+      == other.is_beaten_with_subtypes(signatures, arguments, rank, is_as_narrow, tie_rules)
   }
 
   resolution_of(best, misfits)
@@ -314,14 +204,13 @@ fn bind_each<Given: Owned, Wanted: Owned, E>(
   claim if succeeds {
     every candidate in result.0 {
       bind(signatures[candidate.signature], arguments, rank) == :fits(candidate.binding)
+        and candidate_at(candidate.signature, signatures, arguments, rank) == candidate
     }
   }
 
   claim if succeeds {
-    every at, signature in signatures {
-      if bind(signature, arguments, rank) is :fits(binding) {
-        any candidate in result.0 { candidate.signature == at and candidate.binding == binding }
-      }
+    every at in 0..signatures.size {
+      if candidate_at(at, signatures, arguments, rank) is some(found) { result.0.has(found) }
     }
   }
 

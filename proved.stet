@@ -1,7 +1,7 @@
 // Laws about more than one call. This file is only here for its proofs, and users can't import it.
 import ./overloads {
-  Argument, Candidate, Resolution, Signature, TieRule, beats_with_subtypes, bind, compare,
-  has_only_line_feeds, collected_count, default_count, variadic_count, ranks_no_worse,
+  Argument, Candidate, Resolution, Signature, TieRule, beats_with_subtypes, bind, candidate_at,
+  compare, has_only_line_feeds, collected_count, default_count, variadic_count, ranks_no_worse,
   beats_without_subtypes, resolve, resolve_with_subtypes, usual_tie_rules, Binding, Comparison, Fit,
   Misfit, answers_to, fills_each, is_placement, is_reason, is_true_of, keeps_call_order,
   starts_placement, uses_each_once,
@@ -36,6 +36,12 @@ pub spec fn is_shuffle(
     }
 }
 
+// The same candidate, once each signature has gone to its position in `places`.
+spec fn moved(candidate: Candidate, places: [Size]) -> Candidate {
+  place = places.get(candidate.signature) else return candidate
+  Candidate { ..candidate, signature: place }
+}
+
 // Shuffling the declarations changes neither the winner nor the set of tied rivals.
 pub fn resolve_in_both_orders(
   declared: [Signature<Int>],
@@ -55,9 +61,32 @@ pub fn resolve_in_both_orders(
   prove if before is :chosen(winner) { has_won(after, places[winner.signature]) }
   prove if after is :chosen(winner) { has_won(before, origins[winner.signature]) }
   prove (before is :no_match(_)) == (after is :no_match(_))
+  :ambiguous(rivals) = before else return (before, after)
+  :ambiguous(others) = after else return (before, after)
 
-  prove if after is :ambiguous(rivals) {
-    every rival in rivals { is_tied(before, origins[rival.signature]) }
+  // A rival is unbeaten, so none of the rivals in the other order can put it out.
+  prove every rival in rivals {
+    candidate_at(places[rival.signature], shuffled, arguments, rank) == moved(rival, places)
+  }
+
+  prove every other in others {
+    candidate_at(origins[other.signature], declared, arguments, rank) == moved(other, origins)
+  }
+
+  prove every rival in rivals { is_tied(after, places[rival.signature]) } by {
+    prove every other in others {
+      not other.beats_without_subtypes(moved(rival, places), shuffled, tie_rules)
+    } by {
+      prove not moved(other, origins).beats_without_subtypes(rival, declared, tie_rules)
+    }
+  }
+
+  prove every other in others { is_tied(before, origins[other.signature]) } by {
+    prove every rival in rivals {
+      not rival.beats_without_subtypes(moved(other, origins), declared, tie_rules)
+    } by {
+      prove not moved(rival, places).beats_without_subtypes(other, shuffled, tie_rules)
+    }
   }
 
   (before, after)
@@ -93,43 +122,20 @@ pub fn resolve_with_subtypes_in_both_orders(
   // Only an unbeaten signature can put a rival out, and whatever beats a rival is beaten in any
   // order.
   prove every rival in rivals { is_tied(after, places[rival.signature]) } by {
-    spec own = declared[rival.signature]
-    prove identical(shuffled[places[rival.signature]], own)
-    prove bind(shuffled[places[rival.signature]], arguments, rank) == :fits(rival.binding)
+    spec same = moved(rival, places)
+    prove candidate_at(same.signature, shuffled, arguments, rank) == same
     prove every leader in others {
-      if beats_with_subtypes(
-        shuffled[leader.signature],
-        leader.binding,
-        own,
-        rival.binding,
-        is_as_narrow,
-        tie_rules,
-      ) {
-        any third in shuffled {
-          bind(third, arguments, rank) is :fits(fit)
-            and beats_with_subtypes(
-              third,
-              fit,
-              shuffled[leader.signature],
-              leader.binding,
-              is_as_narrow,
-              tie_rules,
-            )
-        }
+      if leader.beats_with_subtypes(same, shuffled, is_as_narrow, tie_rules) {
+        leader.is_beaten_with_subtypes(shuffled, arguments, rank, is_as_narrow, tie_rules)
       }
     } by {
-      prove identical(shuffled[leader.signature], declared[origins[leader.signature]])
-      prove any at, third in declared {
-        identical(shuffled[places[at]], third)
-          and bind(third, arguments, rank) is :fits(fit)
-          and beats_with_subtypes(
-            third,
-            fit,
-            shuffled[leader.signature],
-            leader.binding,
-            is_as_narrow,
-            tie_rules,
-          )
+      spec original = moved(leader, origins)
+      prove candidate_at(original.signature, declared, arguments, rank) == original
+      prove original.beats_with_subtypes(rival, declared, is_as_narrow, tie_rules)
+      prove original.is_beaten_with_subtypes(declared, arguments, rank, is_as_narrow, tie_rules)
+      prove any place in places {
+        candidate_at(place, shuffled, arguments, rank) is some(third)
+          and third.beats_with_subtypes(leader, shuffled, is_as_narrow, tie_rules)
       }
     }
   }
@@ -238,6 +244,28 @@ pub spec fn renames_each(
   a.size == b.size and every at in 0..a.size { is_renaming(a[at], a_call, b[at], b_call) }
 }
 
+// Renaming changes none of a call's candidates.
+fn bind_each_under_both_names(
+  a: [Signature<Int>],
+  a_call: [Argument<Int>],
+  b: [Signature<Int>],
+  b_call: [Argument<Int>],
+  rank: fn(Int, Int) -> Int?,
+) {
+  proved require renames_each(a, a_call, b, b_call)
+  claim every at in 0..a.size {
+    candidate_at(at, a, a_call, rank) == candidate_at(at, b, b_call, rank)
+  }
+
+  for at in 0..a.size {
+    invariant every done in 0..at {
+      candidate_at(done, a, a_call, rank) == candidate_at(done, b, b_call, rank)
+    }
+
+    _ = bind_under_both_names(a[at], a_call, b[at], b_call, rank)
+  }
+}
+
 // A candidate is neither better nor worse for the names by which its arguments reached it.
 pub fn compare_under_both_names(
   a: [Signature<Int>],
@@ -272,12 +300,7 @@ pub fn resolve_under_both_names(
   claim every at in 0..a.size { has_won(result.0, at) == has_won(result.1, at) }
   claim every at in 0..a.size { is_tied(result.0, at) == is_tied(result.1, at) }
 
-  for at in 0..a.size {
-    invariant every done in 0..at { bind(a[done], a_call, rank) == bind(b[done], b_call, rank) }
-
-    _ = bind_under_both_names(a[at], a_call, b[at], b_call, rank)
-  }
-
+  bind_each_under_both_names(a, a_call, b, b_call, rank)
   (resolve(a, a_call, rank, tie_rules), resolve(b, b_call, rank, tie_rules))
 }
 
@@ -299,12 +322,7 @@ pub fn resolve_with_subtypes_under_both_names(
     if is_tied(result.0, at) { is_tied(result.1, at) }
   }
 
-  for at in 0..a.size {
-    invariant every done in 0..at { bind(a[done], a_call, rank) == bind(b[done], b_call, rank) }
-
-    _ = bind_under_both_names(a[at], a_call, b[at], b_call, rank)
-  }
-
+  bind_each_under_both_names(a, a_call, b, b_call, rank)
   prove every i in 0..a.size {
     every j in 0..a.size {
       if bind(a[i], a_call, rank) is :fits(x) and bind(a[j], a_call, rank) is :fits(y) {
@@ -321,40 +339,14 @@ pub fn resolve_with_subtypes_under_both_names(
 
   // As under a shuffle, whatever beats a rival is beaten under either set of names.
   prove every rival in rivals { is_tied(after, rival.signature) } by {
+    prove candidate_at(rival.signature, b, b_call, rank) == rival
     prove every leader in others {
-      if beats_with_subtypes(
-        b[leader.signature],
-        leader.binding,
-        b[rival.signature],
-        rival.binding,
-        is_as_narrow,
-        tie_rules,
-      ) {
-        any third in b {
-          bind(third, b_call, rank) is :fits(fit)
-            and beats_with_subtypes(
-              third,
-              fit,
-              b[leader.signature],
-              leader.binding,
-              is_as_narrow,
-              tie_rules,
-            )
-        }
+      if leader.beats_with_subtypes(rival, b, is_as_narrow, tie_rules) {
+        leader.is_beaten_with_subtypes(b, b_call, rank, is_as_narrow, tie_rules)
       }
     } by {
-      prove bind(a[leader.signature], a_call, rank) == :fits(leader.binding)
-      prove any at, third in a {
-        bind(third, a_call, rank) is :fits(fit)
-          and beats_with_subtypes(
-            third,
-            fit,
-            a[leader.signature],
-            leader.binding,
-            is_as_narrow,
-            tie_rules,
-          )
-      }
+      prove candidate_at(leader.signature, a, a_call, rank) == leader
+      prove leader.is_beaten_with_subtypes(a, a_call, rank, is_as_narrow, tie_rules)
     }
   }
 

@@ -364,6 +364,51 @@ pub spec fn Candidate.beats_with_subtypes<Wanted: Owned, E>(
   beats_with_subtypes(a, @binding, b, other.binding, is_as_narrow, rules)
 }
 
+// The signature at `at` as a candidate, if the call fits it. This takes the word of `bind`, so only
+// the claims about choosing use it, and `bind` has claims of its own.
+pub spec fn candidate_at<Given: Owned, Wanted: Owned, E>(
+  at: Size,
+  signatures: [Signature<Wanted>],
+  arguments: [Argument<Given>],
+  rank: fn(Given, Wanted) -> Int? fails E,
+) -> Candidate? {
+  if at < signatures.size and bind(signatures[at], arguments, rank) returns :fits(binding) {
+    Candidate { signature: at, binding }
+  } else {
+    none
+  }
+}
+
+// Says whether some signature that fits the call beats this candidate, when there's no subtype
+// test.
+pub spec fn Candidate.is_beaten_without_subtypes<Given: Owned, Wanted: Owned, E>(
+  self,
+  signatures: [Signature<Wanted>],
+  arguments: [Argument<Given>],
+  rank: fn(Given, Wanted) -> Int? fails E,
+  rules: [TieRule],
+) -> Bool {
+  any at in 0..signatures.size {
+    candidate_at(at, signatures, arguments, rank) is some(other)
+      and other.beats_without_subtypes(self, signatures, rules)
+  }
+}
+
+// Says whether some signature that fits the call beats this candidate, under a subtype test.
+pub spec fn Candidate.is_beaten_with_subtypes<Given: Owned, Wanted: Owned, E>(
+  self,
+  signatures: [Signature<Wanted>],
+  arguments: [Argument<Given>],
+  rank: fn(Given, Wanted) -> Int? fails E,
+  is_as_narrow: fn(Wanted, Wanted) -> Bool fails E,
+  rules: [TieRule],
+) -> Bool {
+  any at in 0..signatures.size {
+    candidate_at(at, signatures, arguments, rank) is some(other)
+      and other.beats_with_subtypes(self, signatures, is_as_narrow, rules)
+  }
+}
+
 // Says whether the two are unrelated on none of the first `count` arguments.
 pub spec fn is_related_up_to<Wanted: Owned, E>(
   a: Signature<Wanted>,
