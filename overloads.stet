@@ -8,6 +8,7 @@
 pub module
 
 part signatures, binding, choice, ties, comparison, subtypes, wording, escaping, rules
+part proofs/subtypes
 
 // A signature that the call fits, by its position, and how the call fits it.
 pub data Candidate { signature: Size, binding: Binding }
@@ -176,7 +177,7 @@ pub fn resolve_with_subtypes<Given: Owned, Wanted: Owned, E>(
   (candidates, misfits) = bind_each(signatures, arguments, rank)
   best = rivals_among(candidates, signatures, is_as_narrow, tie_rules)
   prove every other in candidates {
-    has_lost(other, candidates, signatures, is_as_narrow, tie_rules)
+    is_beaten_among(other, candidates, signatures, is_as_narrow, tie_rules)
       == other.is_beaten_with_subtypes(signatures, arguments, rank, is_as_narrow, tie_rules)
   }
 
