@@ -90,76 +90,10 @@ fn unbeaten<Wanted: Owned>(
       )
     }
 
-    prove every kept in before {
-      best.has(kept) or all[at].beats_without_subtypes(kept, signatures, tie_rules)
-    }
-
+    proof still_beaten(all[..at], before, best, all[at], signatures, tie_rules)
     best.push(candidate)
     prove best.has(all[at])
-    prove every kept in before {
-      best.has(kept) or all[at].beats_without_subtypes(kept, signatures, tie_rules)
-    }
-
-    prove every other in all[..at] { has_or_beats(best, other, signatures, tie_rules) } by {
-      still_beaten(before, best, all[at], other, signatures, tie_rules)
-    }
   }
 
   best
-}
-
-proof fn beating_chains_without_subtypes<Wanted: Owned>(
-  a: Candidate,
-  b: Candidate,
-  c: Candidate,
-  signatures: [Signature<Wanted>],
-  rules: [TieRule],
-) {
-  about a.beats_without_subtypes(b, signatures, rules),
-    b.beats_without_subtypes(c, signatures, rules)
-  claim if a.beats_without_subtypes(b, signatures, rules)
-      and b.beats_without_subtypes(c, signatures, rules) {
-    a.beats_without_subtypes(c, signatures, rules)
-  }
-}
-
-spec fn has_or_beats<Wanted: Owned>(
-  best: [Candidate],
-  other: Candidate,
-  signatures: [Signature<Wanted>],
-  rules: [TieRule],
-) -> Bool {
-  any kept in best {
-    kept == other or kept.beats_without_subtypes(other, signatures, rules)
-  }
-}
-
-// A newcomer beats whatever the candidates that it displaces did.
-proof fn still_beaten<Wanted: Owned>(
-  before: [Candidate],
-  after: [Candidate],
-  newcomer: Candidate,
-  other: Candidate,
-  signatures: [Signature<Wanted>],
-  rules: [TieRule],
-) {
-  require has_or_beats(before, other, signatures, rules), after.has(newcomer)
-  require every kept in before {
-    after.has(kept) or newcomer.beats_without_subtypes(kept, signatures, rules)
-  }
-
-  claim has_or_beats(after, other, signatures, rules)
-}
-
-proof fn never_beats_both_ways_without_subtypes<Wanted: Owned>(
-  a: Signature<Wanted>,
-  a_fit: Binding,
-  b: Signature<Wanted>,
-  b_fit: Binding,
-  rules: [TieRule],
-) {
-  about beats_without_subtypes(a, a_fit, b, b_fit, rules),
-    beats_without_subtypes(b, b_fit, a, a_fit, rules)
-  claim not (beats_without_subtypes(a, a_fit, b, b_fit, rules)
-    and beats_without_subtypes(b, b_fit, a, a_fit, rules))
 }

@@ -8,7 +8,7 @@
 pub module
 
 part signatures, binding, choice, ties, comparison, subtypes, wording, escaping, rules
-part proofs/subtypes
+part proofs/choice, proofs/subtypes
 
 // A signature that the call fits, by its position, and how the call fits it.
 pub data Candidate { signature: Size, binding: Binding }
