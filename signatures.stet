@@ -145,7 +145,7 @@ pub fn Signature.new(
       (parameters[done].kind is :named_variadic) == (collector == done)
     }
 
-    // So the parameter that's blamed is the first one at fault.
+    // No earlier parameter is at fault, so the one that's blamed is the first.
     invariant is_legal_up_to(parameters, at)
     invariant is_past_variadic == any before in 0..at { parameters[before].kind is :variadic }
 
