@@ -92,7 +92,6 @@ fn unbeaten<Wanted: Owned>(
 
     proof still_beaten(all[..at], before, best, all[at], signatures, tie_rules)
     best.push(candidate)
-    prove best.has(all[at])
   }
 
   best

@@ -139,8 +139,9 @@ pub fn Signature.new(
 
   var by_name = Map<Text, Size>(), collector: Size? = none, is_past_variadic = false
   for at, parameter in parameters {
-    invariant if collector is some(place) { place < at }
+    // The two indexes agree with the parameters so far.
     invariant is_index_up_to(by_name, parameters, at)
+    invariant if collector is some(place) { place < at }
     invariant every done in 0..at {
       (parameters[done].kind is :named_variadic) == (collector == done)
     }

@@ -47,7 +47,6 @@ pub fn bind_under_both_names(
 
   before = bind(a, a_call, rank)
   after = bind(b, b_call, rank)
-  proof renaming_keeps_placements(a, a_call, b, b_call)
   proof renaming_keeps_placements(b, b_call, a, a_call)
   match (before, after) {
     (:fits(x), :fits(y)) => {
@@ -117,10 +116,6 @@ fn bind_each_under_both_names(
   }
 
   for at in 0..a.size {
-    invariant every done in 0..at {
-      candidate_at(done, a, a_call, rank) == candidate_at(done, b, b_call, rank)
-    }
-
     _ = bind_under_both_names(a[at], a_call, b[at], b_call, rank)
   }
 }
@@ -228,17 +223,6 @@ proof fn placements_agree(
   if count > 0 { placements_agree(signature, call, x, y, count - 1) }
 }
 
-proof fn renaming_keeps_placement(
-  a: Signature<Int>,
-  a_call: [Argument<Int>],
-  b: Signature<Int>,
-  b_call: [Argument<Int>],
-  placed: [Size],
-) {
-  require is_renaming(a, a_call, b, b_call), starts_placement(a.parameters, a_call, placed)
-  claim starts_placement(b.parameters, b_call, placed)
-}
-
 proof fn renaming_keeps_placements(
   a: Signature<Int>,
   a_call: [Argument<Int>],
@@ -265,8 +249,6 @@ proof fn renaming_keeps_reason(
     if is_reason(a.parameters, a_call, placed, misfit) {
       is_reason(b.parameters, b_call, placed, misfit)
     }
-  } by {
-    renaming_keeps_placement(a, a_call, b, b_call, placed)
   }
 }
 

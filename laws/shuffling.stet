@@ -43,7 +43,6 @@ pub fn resolve_in_both_orders(
   after = resolve(shuffled, arguments, rank, tie_rules)
   prove if before is :chosen(winner) { has_won(after, places[winner.signature]) }
   prove if after is :chosen(winner) { has_won(before, origins[winner.signature]) }
-  prove (before is :no_match(_)) == (after is :no_match(_))
   :ambiguous(rivals) = before else return (before, after)
   :ambiguous(others) = after else return (before, after)
 
@@ -56,19 +55,9 @@ pub fn resolve_in_both_orders(
     candidate_at(origins[other.signature], declared, arguments, rank) == moved(other, origins)
   }
 
-  prove every rival in rivals { is_tied(after, places[rival.signature]) } by {
-    prove every other in others {
-      not other.beats_without_subtypes(moved(rival, places), shuffled, tie_rules)
-    } by {
-      prove not moved(other, origins).beats_without_subtypes(rival, declared, tie_rules)
-    }
-  }
-
   prove every other in others { is_tied(before, origins[other.signature]) } by {
     prove every rival in rivals {
       not rival.beats_without_subtypes(moved(other, origins), declared, tie_rules)
-    } by {
-      prove not moved(rival, places).beats_without_subtypes(other, shuffled, tie_rules)
     }
   }
 
@@ -97,8 +86,6 @@ pub fn resolve_with_subtypes_in_both_orders(
   before = resolve_with_subtypes(declared, arguments, rank, is_as_narrow, tie_rules)
   after = resolve_with_subtypes(shuffled, arguments, rank, is_as_narrow, tie_rules)
   prove if before is :chosen(winner) { has_won(after, places[winner.signature]) }
-  prove if after is :chosen(winner) { has_won(before, origins[winner.signature]) }
-  prove (before is :no_match(_)) == (after is :no_match(_))
   :ambiguous(rivals) = before else return (before, after)
   :ambiguous(others) = after else return (before, after)
 

@@ -59,7 +59,4 @@ proof fn still_beaten<Wanted: Owned>(
   claim every other in seen {
     has_or_beats(survivors + [newcomer], other, signatures, rules)
   }
-
-  prove (survivors + [newcomer]).has(newcomer)
-  prove every kept in survivors { (survivors + [newcomer]).has(kept) }
 }

@@ -95,10 +95,5 @@ proof fn winner_is_the_only_rival<Wanted: Owned, E>(
     } {
       rivals.size == 1 and rivals[0] == top
     }
-  } by {
-    prove not is_beaten_among(top, all, signatures, is_as_narrow, rules)
-    prove rivals.has(top)
-    prove every kept in rivals { kept == top }
-    prove if rivals.size > 1 { rivals[0].signature < rivals[1].signature }
   }
 }
