@@ -31,6 +31,11 @@ pub fn resolve<Given: Owned, Wanted: Owned, E>(
   claim never panics
   claim terminates
 
+  // A failure of `rank` is never passed over.
+  claim if succeeds {
+    every signature in signatures { bind(signature, arguments, rank) succeeds }
+  }
+
   // The winner fits, and beats every other signature that does.
   claim if succeeds and result is :chosen(winner) {
     candidate_at(winner.signature, signatures, arguments, rank) == winner
@@ -104,6 +109,11 @@ pub fn resolve_with_subtypes<Given: Owned, Wanted: Owned, E>(
 ) -> Resolution fails E {
   claim never panics
   claim terminates
+
+  // A failure of `rank` is never passed over.
+  claim if succeeds {
+    every signature in signatures { bind(signature, arguments, rank) succeeds }
+  }
 
   // The winner fits, and beats every other signature that does, so it ranks at least as well.
   claim if succeeds and result is :chosen(winner) {
