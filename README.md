@@ -208,6 +208,7 @@ That's only for display. Names are stored and compared exactly as you gave them,
 - Examples show when your functions are asked, that their failures reach you from `bind` and from resolving, and that the signatures' order doesn't decide whether resolving fails (tests/failures.tests).
 - Other tests cover the functions that make parameters and arguments, how often `rank` is called, that you get `usual_tie_rules` with priority first if you give no list, and that resolving with `always_level` is the same as with no test.
 - The demo is only tested, including that adding `via` never changes who is reminded, and that it refuses negative `dollars` and `minutes`.
+- test/caller.sh installs the package in a program under `must not panic`, and checks that it can resolve calls and use their results.
 - test/large.stet tries 200,000 signatures, arguments, parameters and other names, 5,000 candidates under a subtype test, and names of 6,000,000 characters. It fails if a case takes over 10 s, as quadratic binding would.
 
 As a check on rules.stet, tests/model.tests compares results, comparisons and refusals with a second statement of the rules, in tests/plain.tests. It tries small signatures and calls in every combination of kinds, and larger ones at random.

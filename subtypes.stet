@@ -131,8 +131,12 @@ inline fn loses_to_unbeaten<Wanted: Owned, E>(
   tie_rules: [TieRule],
 ) -> Bool fails E {
   proved require are_comparable(candidates, signatures), candidates.has(candidate)
-  proved require marks_the_beaten(is_beaten, candidates, signatures, is_as_narrow, tie_rules)
-  claim if succeeds {
+  proved require is_beaten.size == candidates.size
+
+  // If the marks were a `proved require`, programs under `must not panic` would lose the package's
+  // claims (test/caller.sh).
+  claim if succeeds
+      and marks_the_beaten(is_beaten, candidates, signatures, is_as_narrow, tie_rules) {
     result == is_knocked_out(candidate, candidates, signatures, is_as_narrow, tie_rules)
   }
 
